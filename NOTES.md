@@ -1,0 +1,20 @@
+# Notes
+
+## Open questions about the spec
+- **Is it one type or two?** Stet gives operators only to records of floats. So floats get
+  `Complex`, with `+ - * /` and all of the functions, and every other numeric type gets
+  `ComplexOver`, with named methods. One type for both would have cost floats their operators.
+- **Is a user's own float type "floating-point"?** We took that to mean F32 and F64, the only types
+  that Stet counts as real floats. Any other gets the arithmetic of `ComplexOver`.
+
+## Rules that must always hold
+1. With integers or exact fractions, my sums, differences, products and conjugates are exact. They
+   never wrap or round.
+2. If my inputs are finite and the answer fits in a float, I get that answer. Nothing overflows or
+   vanishes on the way to a magnitude, a product, a quotient or a function's value.
+3. Going to polar form and back, or squaring a square root, gives me my number again, up to rounding
+   relative to its magnitude.
+4. I always get the principal value.
+5. On a branch cut, the sign of my zero picks the side. A function of a conjugate is the conjugate
+   of the function.
+6. No float crashes my program, not even a zero, an infinity or a NaN.
