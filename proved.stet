@@ -1,0 +1,37 @@
+// Laws about the package. This file is only here for its proofs, and users can't import it.
+import ./complex { ComplexOver }
+
+// A claim's own arithmetic is exact, so these say that a call which returns has lost nothing.
+pub proof fn integers_are_exact(z: ComplexOver<Int>, w: ComplexOver<Int>) {
+  claim z.add(w).re == z.re + w.re and z.add(w).im == z.im + w.im
+  claim z.sub(w).re == z.re - w.re and z.sub(w).im == z.im - w.im
+  claim z.mul(w).re == z.re * w.re - z.im * w.im and z.mul(w).im == z.re * w.im + z.im * w.re
+  claim z.neg().re == -z.re and z.neg().im == -z.im
+  claim z.conj().re == z.re and z.conj().im == -z.im
+  claim z.abs_squared() == z.re * z.re + z.im * z.im
+}
+
+// These would catch a slip in a formula that the claims above had copied.
+pub proof fn integers_obey_algebra(z: ComplexOver<Int>, w: ComplexOver<Int>, v: ComplexOver<Int>) {
+  claim z.add(w).sub(w) == z
+  claim z.mul(w) == w.mul(z)
+  claim z.mul(w).mul(v) == z.mul(w.mul(v))
+  claim z.mul(w.add(v)) == z.mul(w).add(z.mul(v))
+  claim z.mul(w).conj() == z.conj().mul(w.conj())
+  claim z.mul(z.conj()) == ComplexOver(z.abs_squared(), 0)
+  claim z.mul(w).abs_squared() == z.abs_squared() * w.abs_squared()
+}
+
+// Parts of up to two billion never overflow an Int.
+pub fn use_small_integers(
+  z: ComplexOver<Int>,
+  w: ComplexOver<Int>,
+) -> ([ComplexOver<Int>; 5], Int) {
+  require is_small(z.re), is_small(z.im), is_small(w.re), is_small(w.im)
+
+  claim never panics
+
+  ([z.add(w), z.sub(w), z.mul(w), z.neg(), z.conj()], z.abs_squared())
+}
+
+fn is_small(n: Int) -> Bool { -2_000_000_000 <= n <= 2_000_000_000 }

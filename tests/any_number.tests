@@ -1,0 +1,59 @@
+import big
+import complex { Arithmetic, ComplexOver }
+
+// Checks each operation on 3 + 4i and 1 - 2i. `of` makes a part from a small integer.
+fn expect_arithmetic<T: Arithmetic + Equal>(of: fn(Int) -> T) {
+  z = ComplexOver(of(3), of(4))
+  w = ComplexOver(of(1), of(-2))
+  expect z.add(w) == ComplexOver(of(4), of(2))
+  expect z.sub(w) == ComplexOver(of(2), of(6))
+  expect z.mul(w) == ComplexOver(of(11), of(-2))
+  expect z.neg() == ComplexOver(of(-3), of(-4))
+  expect z.conj() == ComplexOver(of(3), of(-4))
+  expect z.abs_squared() == of(25)
+}
+
+test "each of Stet's signed numbers can be a part" {
+  expect_arithmetic(n => n)
+  expect_arithmetic(n => i8(n))
+  expect_arithmetic(n => i16(n))
+  expect_arithmetic(n => i32(n))
+  expect_arithmetic(n => i128(n))
+  expect_arithmetic(n => F32(n))
+  expect_arithmetic(n => F64(n))
+  expect_arithmetic(n => big.Integer.from_int(n))
+}
+
+test "big integers stay exact" {
+  two = big.Integer.from_int(2)
+  one = big.Integer.from_int(1)
+  var z = ComplexOver(two, one)
+  for _ in 0..8 { z = z.mul(z) }
+  expect z.abs_squared() == big.Integer.from_int(5).pow(256)
+}
+
+// A user's own type, which is kept in its lowest terms.
+data Fraction { top: Int, bottom: Int }
+
+fn Fraction.new(top: Int, bottom: Int) -> Fraction {
+  common = top.gcd(bottom)
+  Fraction { top: top / common, bottom: bottom / common }
+}
+
+Fraction is Arithmetic {
+  fn add(self, other: Fraction) -> Fraction {
+    Fraction(@top * other.bottom + other.top * @bottom, @bottom * other.bottom)
+  }
+
+  fn sub(self, other: Fraction) -> Fraction { @add(other.neg()) }
+  fn mul(self, other: Fraction) -> Fraction { Fraction(@top * other.top, @bottom * other.bottom) }
+  fn neg(self) -> Fraction { Fraction(-@top, @bottom) }
+}
+
+test "a user's fractions stay exact" {
+  expect_arithmetic(n => Fraction(n, 1))
+
+  z = ComplexOver(Fraction(3, 5), Fraction(4, 5))
+  expect z.mul(z) == ComplexOver(Fraction(-7, 25), Fraction(24, 25))
+  expect z.mul(z.conj()) == ComplexOver(Fraction(1, 1), Fraction(0, 1))
+}
