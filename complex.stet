@@ -1,7 +1,51 @@
-// Complex numbers. A `ComplexOver` has parts of any numeric type.
+// Complex numbers. A `Complex` has float parts, and a `ComplexOver` has parts of any numeric type.
+//
+//     z = Complex(3.0, 4.0)
+//     w = z * z.conj() + 2 * complex.i
 
 pub module
 
-part parts/any_number
+part parts/any_number, parts/arithmetic
 
 import big
+import ./parts/real { has_minus_sign, infinity, nan }
+import ./parts/wide { Wide }
+
+// The number re + im * i, where T is F64 or F32. It has `+`, `-`, `*` and `/`, with a real number
+// on either side too.
+pub data Complex<T: Float + Ordered = F64> { re: T, im: T }
+pub Complex is vector (re as real)
+
+// The imaginary unit.
+pub const i: Complex = Complex(0.0, 1.0)
+
+const undefined: Complex = Complex(nan, nan)
+
+pub fn Complex.new(re: T, im: T) -> Complex<T> { Complex { re, im } }
+
+// Returns the conjugate, re - im * i.
+pub fn Complex.conj(self) -> Complex<T> { Complex(@re, -@im) }
+
+// Every number is exactly one of finite, infinite and NaN. As in C, one infinite part makes it
+// infinite even if the other part is NaN, which then means that its direction is unknown.
+pub fn Complex.is_finite(self) -> Bool { @re.is_finite() and @im.is_finite() }
+
+pub fn Complex.is_infinite(self) -> Bool { @re.abs() == T.infinity() or @im.abs() == T.infinity() }
+
+pub fn Complex.is_nan(self) -> Bool { not @is_finite() and not @is_infinite() }
+
+// Returns the same number with F64 parts. All of the work is done on those, so that an F32 result
+// is only rounded to F32 once.
+pub fn Complex.to_f64(self) -> Complex<F64> { Complex(F64(@re), F64(@im)) }
+
+// Returns the nearest number with parts of this type, as in `Complex<F32>.nearest(z)`.
+pub fn Complex.nearest(z: Complex<F64>) -> Complex<T> { Complex(T(z.re), T(z.im)) }
+
+// Prints as 3+4i. A zero keeps its sign, since that picks the side of a branch cut.
+Complex<T> is Shown {
+  fn text(self) -> Text {
+    re_sign = if has_minus_sign(F64(@re)) { "-" } else { "" }
+    im_sign = if has_minus_sign(F64(@im)) { "-" } else { "+" }
+    "{re_sign}{@re.abs()}{im_sign}{@im.abs()}i"
+  }
+}

@@ -1,0 +1,7 @@
+// Helpers on real numbers.
+
+pub const infinity: F64 = F64.infinity()
+pub const nan: F64 = F64.nan()
+
+// Unlike `x < 0`, this is true of -0.0. It's false of every NaN.
+pub fn has_minus_sign(x: F64) -> Bool { (x.bits() >> 63) == 1 }

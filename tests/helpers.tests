@@ -1,0 +1,29 @@
+import complex { Complex }
+
+pub const inf: F64 = F64.infinity()
+pub const nan: F64 = F64.nan()
+pub const largest: F64 = F64.max_value()
+pub const smallest = 5e-324
+
+// Zeros, ones, the ends of the range and the values beyond it, with both signs.
+pub const edges: List<F64> =
+  [0.0, smallest, 1e-200, 0.5, 1.0, 2.0, 1e200, largest, inf].flat_map(x => [x, -x].list()) + [nan]
+
+// Makes a Complex from literals, which may be whole numbers.
+pub fn c(re: F64, im: F64) -> Complex { Complex(re, im) }
+
+// Unlike `==`, this tells the two zeros apart and takes a NaN to equal itself.
+pub fn is_same(z: Complex, w: Complex) -> Bool {
+  z.re.bits() == w.re.bits() and z.im.bits() == w.im.bits()
+}
+
+// Whether z is within that many epsilons of `expected`, relative to the magnitude of `expected`.
+pub fn is_close(z: Complex, expected: Complex, epsilons: F64 = 4) -> Bool {
+  tolerance = epsilons * F64.epsilon() * max(expected.re.abs(), expected.im.abs())
+  z.re.is_near(expected.re, tolerance) and z.im.is_near(expected.im, tolerance)
+}
+
+// Returns z * 2^exponent.
+pub fn scaled(z: Complex, exponent: Int) -> Complex {
+  Complex(z.re.ldexp(exponent), z.im.ldexp(exponent))
+}
