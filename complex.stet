@@ -19,12 +19,15 @@ pub Complex is vector (re as real)
 // The imaginary unit.
 pub const i: Complex = Complex(0.0, 1.0)
 
+const one: Complex = Complex(1.0, 0.0)
 const undefined: Complex = Complex(nan, nan)
 
 pub fn Complex.new(re: T, im: T) -> Complex<T> { Complex { re, im } }
 
 // Returns the conjugate, re - im * i.
 pub fn Complex.conj(self) -> Complex<T> { Complex(@re, -@im) }
+
+pub fn Complex.is_zero(self) -> Bool { @re == 0 and @im == 0 }
 
 // Every number is exactly one of finite, infinite and NaN. As in C, one infinite part makes it
 // infinite even if the other part is NaN, which then means that its direction is unknown.
@@ -40,6 +43,14 @@ pub fn Complex.to_f64(self) -> Complex<F64> { Complex(F64(@re), F64(@im)) }
 
 // Returns the nearest number with parts of this type, as in `Complex<F32>.nearest(z)`.
 pub fn Complex.nearest(z: Complex<F64>) -> Complex<T> { Complex(T(z.re), T(z.im)) }
+
+// Applies a function for which f(conj z) = conj f(z). `upper` is only given numbers whose imaginary
+// part has no minus sign, and the rest are mirror images. So no function can get one side of a cut
+// on the real axis right and the other wrong.
+fn Complex.by_symmetry(self, upper: pure fn(Complex) -> Complex) -> Complex<T> {
+  value = Complex<T>.nearest(upper(Complex(F64(@re), F64(@im.abs()))))
+  if has_minus_sign(F64(@im)) { value.conj() } else { value }
+}
 
 // Prints as 3+4i. A zero keeps its sign, since that picks the side of a branch cut.
 Complex<T> is Shown {

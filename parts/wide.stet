@@ -15,6 +15,11 @@ pub fn Wide.new(x: F64) -> Wide { normalized(x, 0) }
 // Returns the nearest F64, which may be zero or infinite.
 pub fn Wide.to_f64(self) -> F64 { shifted(@fraction, @exponent) }
 
+// The divisor mustn't be zero.
+pub fn Wide.div(self, divisor: Wide) -> Wide {
+  normalized(@fraction / divisor.fraction, @exponent - divisor.exponent)
+}
+
 pub Wide is Arithmetic {
   fn add(self, other: Wide) -> Wide {
     // A zero's exponent means nothing, so it mustn't set the scale.

@@ -1,5 +1,5 @@
 import complex { Complex, i }
-import ./helpers { c, edges, inf, is_same, largest, nan, scaled }
+import ./helpers { c, edges, inf, is_close, is_same, largest, nan, scaled, smallest }
 
 test "the operators work on complex and real numbers" {
   z = c(3, 4)
@@ -44,4 +44,66 @@ test "an infinity times anything but zero or NaN is infinite" {
   for product in [z * w, w * z] {
     expect if w.is_nan() or w == c(0, 0) { product.is_nan() } else { product.is_infinite() }
   }
+}
+
+test "division undoes multiplication" (a: i16, b: i16, x: i16, y: i16) {
+  (z, w) = (c(F64(a), F64(b)), c(F64(x), F64(y)))
+  if not w.is_zero() { expect z * w / w == z }
+}
+
+test "a real number can be divided by a complex one" {
+  expect 25 / c(3, 4) == c(3, -4) and c(3, 4).reciprocal() == c(0.12, -0.16)
+}
+
+test "scaling the operands only scales the quotient" (a: i16, b: i16, x: i16, y: i16) {
+  (z, w) = (c(F64(a), F64(b)), c(F64(x), F64(y)))
+  if w.is_zero() { return }
+  for up in [-1074, -600, 0, 500, 1008] {
+    for down in [-1074, -600, 0, 500, 1008] {
+      expect is_same(scaled(z, up) / scaled(w, down), scaled(z / w, up - down))
+    }
+  }
+}
+
+fn powers_of_two(re: Int, im: Int) -> Complex { c((1.0).ldexp(re), (1.0).ldexp(im)) }
+
+// Most are from Baudin and Smith, "A Robust Complex Division in Scilab".
+test "quotients that defeat Smith's method" {
+  expect c(1, 1) / powers_of_two(0, 1023) == powers_of_two(-1023, -1023).conj()
+  expect c(1, 1) / powers_of_two(-1023, -1023) == c((1.0).ldexp(1023), 0)
+  expect powers_of_two(1023, -1023) / powers_of_two(677, -677) == powers_of_two(346, -1008).conj()
+  expect powers_of_two(1023, 1023) / c(1, 1) == c((1.0).ldexp(1023), 0)
+  expect powers_of_two(1020, -844) / powers_of_two(656, -780) == powers_of_two(364, -1072).conj()
+  expect powers_of_two(-71, 1021) / powers_of_two(1001, -323) == powers_of_two(-1072, 20)
+  expect is_close(powers_of_two(-1074, -1074) / powers_of_two(-1073, -1074), c(0.6, 0.2))
+  expect c(largest, largest) / c(largest, -largest) == i
+}
+
+test "F32 division doesn't overflow on the way" {
+  z = each(Complex<F32>(3e38, 3e38), Complex<F32>(1e-45, 1e-45))
+  expect z / z.conj() == Complex<F32>(0, 1)
+}
+
+test "division by zero, infinity and NaN" {
+  z = c(each(edges), each(edges))
+  zero = c(each(0.0, -0.0), 0)
+  infinite = each(c(inf, inf), c(nan, -inf), c(inf, largest))
+  expect if z.is_zero() or z.is_nan() { (z / zero).is_nan() } else { (z / zero).is_infinite() }
+  expect if z.is_finite() {
+    (z / infinite).is_zero() and (infinite / z).is_infinite()
+  } else {
+    (z / infinite).is_nan() and (infinite / z).is_nan()
+  }
+
+  expect (z / c(nan, 1)).is_nan() and (c(1, nan) / z).is_nan()
+}
+
+test "a reciprocal keeps the signs of zeros and infinities" {
+  expect is_same(c(-2, 0).reciprocal(), c(-0.5, -0.0))
+  expect is_same(c(2, 0).reciprocal(), c(0.5, -0.0))
+  expect is_same(c(-0.0, -2).reciprocal(), c(-0.0, 0.5))
+  expect is_same(c(-0.0, 0).reciprocal(), c(-inf, -0.0))
+  expect is_same(c(smallest, 0).reciprocal(), c(inf, -0.0))
+  expect is_same(c(-inf, -1).reciprocal(), c(-0.0, 0))
+  expect c(nan, 1).reciprocal().is_nan()
 }
