@@ -5,10 +5,10 @@
 
 pub module
 
-part parts/any_number, parts/arithmetic
+part parts/any_number, parts/arithmetic, parts/polar
 
 import big
-import ./parts/real { has_minus_sign, infinity, nan }
+import ./parts/real { has_minus_sign, infinity, nan, times_keeping_zero }
 import ./parts/wide { Wide }
 
 // The number re + im * i, where T is F64 or F32. It has `+`, `-`, `*` and `/`, with a real number
@@ -19,6 +19,7 @@ pub Complex is vector (re as real)
 // The imaginary unit.
 pub const i: Complex = Complex(0.0, 1.0)
 
+const zero: Complex = Complex(0.0, 0.0)
 const one: Complex = Complex(1.0, 0.0)
 const undefined: Complex = Complex(nan, nan)
 

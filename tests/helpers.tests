@@ -1,4 +1,5 @@
 import complex { Complex }
+import random
 
 pub const inf: F64 = F64.infinity()
 pub const nan: F64 = F64.nan()
@@ -26,4 +27,18 @@ pub fn is_close(z: Complex, expected: Complex, epsilons: F64 = 4) -> Bool {
 // Returns z * 2^exponent.
 pub fn scaled(z: Complex, exponent: Int) -> Complex {
   Complex(z.re.ldexp(exponent), z.im.ldexp(exponent))
+}
+
+// Generated floats lean toward a few round values, so tests draw their own from a seed. The parts
+// have any signs, and exponents that are at most `spread` from 0.
+pub fn samples(seed: u64, spread: Int) -> List<Complex> {
+  var rng = random.new(seed), drawn = List<Complex>()
+  for _ in 0..50 {
+    z = Complex(2 * rng.float() - 1, 2 * rng.float() - 1)
+    exponent = rng.below(2 * spread + 1) - spread
+    drawn.push(scaled(z, exponent))
+    drawn.push(Complex(z.re.ldexp(exponent), z.im.ldexp(rng.below(2 * spread + 1) - spread)))
+  }
+
+  drawn
 }
