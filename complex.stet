@@ -5,7 +5,7 @@
 
 pub module
 
-part parts/any_number, parts/arithmetic, parts/polar
+part parts/any_number, parts/arithmetic, parts/polar, parts/roots
 
 import big
 import ./parts/real { has_minus_sign, infinity, nan, times_keeping_zero }

@@ -1,5 +1,5 @@
 // Laws about the package. This file is only here for its proofs, and users can't import it.
-import ./complex { ComplexOver }
+import ./complex { Complex, ComplexOver }
 
 // A claim's own arithmetic is exact, so these say that a call which returns has lost nothing.
 pub proof fn integers_are_exact(z: ComplexOver<Int>, w: ComplexOver<Int>) {
@@ -35,3 +35,17 @@ pub fn use_small_integers(
 }
 
 fn is_small(n: Int) -> Bool { -2_000_000_000 <= n <= 2_000_000_000 }
+
+// `identical` tells the two zeros apart, so this covers both sides of each cut. A NaN has no sign
+// to mirror.
+spec fn respects_conjugates<T: Float + Ordered>(z: Complex<T>) -> Bool {
+  identical(z.conj().reciprocal(), z.reciprocal().conj())
+    and identical(z.conj().sqrt(), z.sqrt().conj())
+}
+
+pub proof fn conjugates_are_respected(z: Complex<F64>, single: Complex<F32>) {
+  require not z.im.is_nan(), not single.im.is_nan()
+
+  claim respects_conjugates(z)
+  claim respects_conjugates(single)
+}
