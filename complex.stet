@@ -5,10 +5,10 @@
 
 pub module
 
-part parts/any_number, parts/arithmetic, parts/polar, parts/roots
+part parts/any_number, parts/arithmetic, parts/polar, parts/roots, parts/exponential
 
 import big
-import ./parts/real { has_minus_sign, infinity, nan, times_keeping_zero }
+import ./parts/real { has_minus_sign, infinity, ln_2, nan, times_keeping_zero }
 import ./parts/wide { Wide }
 
 // The number re + im * i, where T is F64 or F32. It has `+`, `-`, `*` and `/`, with a real number

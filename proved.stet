@@ -41,6 +41,8 @@ fn is_small(n: Int) -> Bool { -2_000_000_000 <= n <= 2_000_000_000 }
 spec fn respects_conjugates<T: Float + Ordered>(z: Complex<T>) -> Bool {
   identical(z.conj().reciprocal(), z.reciprocal().conj())
     and identical(z.conj().sqrt(), z.sqrt().conj())
+    and identical(z.conj().exp(), z.exp().conj())
+    and identical(z.conj().ln(), z.ln().conj())
 }
 
 pub proof fn conjugates_are_respected(z: Complex<F64>, single: Complex<F32>) {
