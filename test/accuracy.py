@@ -1,0 +1,107 @@
+#!/usr/bin/env python3
+"""Measures the package's error against mpmath, over the whole range of finite floats.
+
+An argument sets how many inputs each function gets, and a second one sets the seed.
+"""
+
+import math
+import random
+import sys
+
+sys.path.insert(0, "tests")
+from calculator import evaluate, skip
+
+try:
+    import mpmath as mp
+except ImportError:
+    skip("Python's mpmath isn't installed")
+
+# This is enough to subtract the squares of the largest and smallest floats exactly.
+mp.mp.prec = 4400
+
+COUNT = int(sys.argv[1]) if len(sys.argv) > 1 else 400
+rng = random.Random(int(sys.argv[2]) if len(sys.argv) > 2 else 1)
+
+EPSILON = mp.ldexp(1, -52)
+SMALLEST_NORMAL = mp.mpf(sys.float_info.min)
+OVERFLOW = mp.ldexp(1, 1024)
+
+# The error that README.md promises, in epsilons.
+LIMIT = 5
+
+
+def random_part():
+    """Returns a float other than zero, since mpmath's zero has no sign."""
+    size = rng.choice([
+        rng.uniform(0.01, 4),
+        rng.uniform(0.01, 4),
+        math.ldexp(rng.uniform(1, 2), rng.randint(-70, 70)),
+        math.ldexp(rng.uniform(1, 2), rng.randint(-1074, 1023)),
+        math.ldexp(rng.uniform(1, 2), rng.choice([-1074, -1050, -1023, -512, 511, 1022, 1023])),
+        1 + math.ldexp(rng.uniform(-1, 1), rng.randint(-54, -1)),
+        rng.choice([1.0, math.pi / 2, rng.uniform(15, 25), rng.uniform(690, 750)]),
+        rng.choice([rng.uniform(340, 380), rng.uniform(1390, 1460)]),
+    ])
+    return rng.choice([size, -size])
+
+
+def random_number():
+    if rng.random() < 0.1:
+        angle = rng.uniform(-math.pi, math.pi)
+        return complex(math.cos(angle), math.sin(angle))
+    return complex(random_part(), random_part())
+
+
+def part_error(actual, exact, size):
+    """Returns the error in epsilons, relative to size."""
+    if math.isnan(actual):
+        return math.inf
+    if math.isinf(actual):
+        # An infinity stands for the nearest value that would overflow.
+        sign = math.copysign(1, actual)
+        actual = sign * max(sign * exact, OVERFLOW)
+    return float(abs(actual - exact) / (max(size, SMALLEST_NORMAL) * EPSILON))
+
+
+def error_by_part(actual, exact, z, w):
+    return max(
+        part_error(actual.real, exact.real, abs(exact.real)),
+        part_error(actual.imag, exact.imag, abs(exact.imag)),
+    )
+
+
+def error_by_magnitude(actual, exact, z, w):
+    size = abs(exact)
+    return max(part_error(actual.real, exact.real, size), part_error(actual.imag, exact.imag, size))
+
+
+def unary(reference):
+    return (lambda z, w: reference(z), error_by_part, lambda: 0j)
+
+
+# Each function has its exact value, its measure of error and a source of second arguments.
+FUNCTIONS = {
+    "times": (lambda z, w: z * w, error_by_magnitude, random_number),
+    "over": (lambda z, w: z / w, error_by_magnitude, random_number),
+    "reciprocal": unary(lambda z: 1 / z),
+    "polar": unary(lambda z: mp.mpc(abs(z), mp.arg(z))),
+    "sqrt": unary(mp.sqrt),
+    "exp": unary(mp.exp),
+    "ln": unary(mp.log),
+}
+
+calls = [
+    (name, random_number(), second())
+    for name, (_, _, second) in FUNCTIONS.items()
+    for _ in range(COUNT)
+]
+worst = {}
+for (name, z, w), actual in zip(calls, evaluate(calls)):
+    reference, measure, _ = FUNCTIONS[name]
+    error = measure(actual, reference(mp.mpc(z), mp.mpc(w)), z, w)
+    if name not in worst or error > worst[name][0]:
+        worst[name] = (error, z, w, actual)
+
+for name, (error, z, w, actual) in worst.items():
+    print(f"{name:10} {error:5.2f} epsilons at {z}, {w}, which gave {actual}")
+sys.exit(any(error > LIMIT for error, *_ in worst.values()))

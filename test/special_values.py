@@ -1,0 +1,63 @@
+#!/usr/bin/env python3
+"""Compares the package with the C library at zeros, infinities and NaN, and on every branch cut."""
+
+import ctypes
+import ctypes.util
+import math
+import platform
+import sys
+
+sys.path.insert(0, "tests")
+from calculator import evaluate, skip
+
+# On these, a C complex number is passed in the same way as a struct of two doubles.
+if platform.libc_ver()[0] != "glibc" or platform.machine() not in ("x86_64", "aarch64"):
+    skip("this needs glibc, on x86-64 or 64-bit Arm")
+
+libm = ctypes.CDLL(ctypes.util.find_library("m"))
+
+C_NAMES = {
+    "sqrt": "csqrt",
+    "exp": "cexp",
+    "ln": "clog",
+}
+
+SIZES = [0.0, 5e-324, 1e-200, 0.5, 1.0, 2.0, 5.0, 720.0, 1e200, sys.float_info.max, math.inf]
+PARTS = [sign * size for size in SIZES for sign in (1, -1)] + [math.nan]
+
+
+class Pair(ctypes.Structure):
+    _fields_ = [("re", ctypes.c_double), ("im", ctypes.c_double)]
+
+
+def call_c(name, z):
+    function = getattr(libm, C_NAMES[name])
+    function.argtypes, function.restype = [Pair], Pair
+    result = function(Pair(z.real, z.imag))
+    return complex(result.re, result.im)
+
+
+def agrees(actual, expected, has_sign):
+    if math.isnan(expected):
+        return math.isnan(actual)
+    if has_sign and math.copysign(1, actual) != math.copysign(1, expected):
+        return False
+    return math.isclose(abs(actual), abs(expected), rel_tol=2e-15, abs_tol=1e-323)
+
+
+calls = [(name, complex(re, im), 0j) for name in C_NAMES for re in PARTS for im in PARTS]
+failures = 0
+for (name, z, _), actual in zip(calls, evaluate(calls)):
+    expected = call_c(name, z)
+
+    # C leaves some signs open when one part is infinite and the other isn't finite.
+    is_open = not math.isfinite(z.real) and not math.isfinite(z.imag)
+    if not all(
+        agrees(ours, theirs, has_sign=not (is_open and abs(theirs) in (0, math.inf)))
+        for ours, theirs in [(actual.real, expected.real), (actual.imag, expected.imag)]
+    ):
+        print(f"{name}({z}) gave {actual}, and C gives {expected}")
+        failures += 1
+
+print(f"{failures} of {len(calls)} results differ")
+sys.exit(failures > 0)

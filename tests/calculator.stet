@@ -1,0 +1,37 @@
+// Lets the scripts in test/ call the package. Each line of input is a function's name and the parts
+// of two numbers, and each line of output is the parts of the result. A part is a float's bits, in
+// decimal. A function of one number ignores the second.
+import complex { Complex }
+import io
+
+data BadLine { line: Text }
+
+fn evaluate(name: Str, z: Complex, w: Complex) -> Complex? {
+  match name {
+    "times" => z * w
+    "over" => z / w
+    "reciprocal" => z.reciprocal()
+    "polar" => Complex(z.abs(), z.arg())
+    "sqrt" => z.sqrt()
+    "exp" => z.exp()
+    "ln" => z.ln()
+    else => none
+  }
+}
+
+fn parse_number(re: Str, im: Str) -> Complex? {
+  Complex(F64.from_bits(try re.to_u64()), F64.from_bits(try im.to_u64()))
+}
+
+fn answer(line: Str) -> Complex? {
+  [name, a, b, x, y] = line.words().list() else return none
+  evaluate(name, try parse_number(a, b), try parse_number(x, y))
+}
+
+fn main() {
+  input = io.read_stdin().utf8_lossy()
+  for line in input.lines() {
+    result = answer(line) else fail BadLine { line }
+    Console.print("{result.re.bits()} {result.im.bits()}")
+  }
+}
