@@ -6,6 +6,7 @@
 pub module
 
 part parts/any_number, parts/arithmetic, parts/polar, parts/roots, parts/exponential
+part parts/trigonometry
 
 import big
 import ./parts/real { has_minus_sign, infinity, ln_2, nan, times_keeping_zero }

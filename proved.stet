@@ -43,6 +43,12 @@ spec fn respects_conjugates<T: Float + Ordered>(z: Complex<T>) -> Bool {
     and identical(z.conj().sqrt(), z.sqrt().conj())
     and identical(z.conj().exp(), z.exp().conj())
     and identical(z.conj().ln(), z.ln().conj())
+    and identical(z.conj().sin(), z.sin().conj())
+    and identical(z.conj().cos(), z.cos().conj())
+    and identical(z.conj().tan(), z.tan().conj())
+    and identical(z.conj().sinh(), z.sinh().conj())
+    and identical(z.conj().cosh(), z.cosh().conj())
+    and identical(z.conj().tanh(), z.tanh().conj())
 }
 
 pub proof fn conjugates_are_respected(z: Complex<F64>, single: Complex<F32>) {

@@ -15,13 +15,15 @@ pub fn times_keeping_zero(x: F64, factor: F64) -> F64 {
   x * if x == 0 { (1.0).copysign(factor) } else { factor }
 }
 
-// Returns factor * e^x, for an x above `safe_exponent`, without overflowing unless the result does.
-// The factor may be subnormal, so that can be as late as x = 1455.
-pub fn times_exp(factor: F64, x: F64) -> F64 {
+// Returns factor * scale * e^x, for an x above `safe_exponent`, without overflowing unless the
+// result does. The factor may be subnormal, so that can be as late as x = 1455, and scaling the
+// factor first could lose its digits.
+pub fn times_exp(factor: F64, x: F64, scale: F64 = 1) -> F64 {
   step = safe_exponent.exp()
+  head = factor * (scale * step)
   rest = x - safe_exponent
-  if rest <= safe_exponent { return factor * step * rest.exp() }
-  times_keeping_zero(factor * step * step, (rest - safe_exponent).exp())
+  if rest <= safe_exponent { return head * rest.exp() }
+  times_keeping_zero(head * step, (rest - safe_exponent).exp())
 }
 
 // Returns x^2 + y^2 - 1, with all of its digits even when (x, y) is next to the unit circle. The

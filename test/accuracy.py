@@ -88,6 +88,12 @@ FUNCTIONS = {
     "sqrt": unary(mp.sqrt),
     "exp": unary(mp.exp),
     "ln": unary(mp.log),
+    "sin": unary(mp.sin),
+    "cos": unary(mp.cos),
+    "tan": unary(mp.tan),
+    "sinh": unary(mp.sinh),
+    "cosh": unary(mp.cosh),
+    "tanh": unary(mp.tanh),
 }
 
 calls = [

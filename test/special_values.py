@@ -20,6 +20,12 @@ C_NAMES = {
     "sqrt": "csqrt",
     "exp": "cexp",
     "ln": "clog",
+    "sin": "csin",
+    "cos": "ccos",
+    "tan": "ctan",
+    "sinh": "csinh",
+    "cosh": "ccosh",
+    "tanh": "ctanh",
 }
 
 SIZES = [0.0, 5e-324, 1e-200, 0.5, 1.0, 2.0, 5.0, 720.0, 1e200, sys.float_info.max, math.inf]
@@ -50,8 +56,10 @@ failures = 0
 for (name, z, _), actual in zip(calls, evaluate(calls)):
     expected = call_c(name, z)
 
-    # C leaves some signs open when one part is infinite and the other isn't finite.
+    # C leaves some signs open when neither part is finite, and that of the zero in a cosine that's
+    # NaN + 0i.
     is_open = not math.isfinite(z.real) and not math.isfinite(z.imag)
+    is_open |= name in ("cos", "cosh") and math.isnan(expected.real)
     if not all(
         agrees(ours, theirs, has_sign=not (is_open and abs(theirs) in (0, math.inf)))
         for ours, theirs in [(actual.real, expected.real), (actual.imag, expected.imag)]

@@ -15,6 +15,12 @@ fn evaluate(name: Str, z: Complex, w: Complex) -> Complex? {
     "sqrt" => z.sqrt()
     "exp" => z.exp()
     "ln" => z.ln()
+    "sin" => z.sin()
+    "cos" => z.cos()
+    "tan" => z.tan()
+    "sinh" => z.sinh()
+    "cosh" => z.cosh()
+    "tanh" => z.tanh()
     else => none
   }
 }
