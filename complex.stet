@@ -6,9 +6,10 @@
 pub module
 
 part parts/any_number, parts/arithmetic, parts/polar, parts/roots, parts/exponential
-part parts/trigonometry
+part parts/trigonometry, parts/inverses
 
 import big
+import math { pi }
 import ./parts/real { has_minus_sign, infinity, ln_2, nan, times_keeping_zero }
 import ./parts/wide { Wide }
 

@@ -49,6 +49,12 @@ spec fn respects_conjugates<T: Float + Ordered>(z: Complex<T>) -> Bool {
     and identical(z.conj().sinh(), z.sinh().conj())
     and identical(z.conj().cosh(), z.cosh().conj())
     and identical(z.conj().tanh(), z.tanh().conj())
+    and identical(z.conj().asin(), z.asin().conj())
+    and identical(z.conj().acos(), z.acos().conj())
+    and identical(z.conj().atan(), z.atan().conj())
+    and identical(z.conj().asinh(), z.asinh().conj())
+    and identical(z.conj().acosh(), z.acosh().conj())
+    and identical(z.conj().atanh(), z.atanh().conj())
 }
 
 pub proof fn conjugates_are_respected(z: Complex<F64>, single: Complex<F32>) {

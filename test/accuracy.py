@@ -94,6 +94,12 @@ FUNCTIONS = {
     "sinh": unary(mp.sinh),
     "cosh": unary(mp.cosh),
     "tanh": unary(mp.tanh),
+    "asin": unary(mp.asin),
+    "acos": unary(mp.acos),
+    "atan": unary(mp.atan),
+    "asinh": unary(mp.asinh),
+    "acosh": unary(mp.acosh),
+    "atanh": unary(mp.atanh),
 }
 
 calls = [

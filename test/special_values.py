@@ -26,6 +26,12 @@ C_NAMES = {
     "sinh": "csinh",
     "cosh": "ccosh",
     "tanh": "ctanh",
+    "asin": "casin",
+    "acos": "cacos",
+    "atan": "catan",
+    "asinh": "casinh",
+    "acosh": "cacosh",
+    "atanh": "catanh",
 }
 
 SIZES = [0.0, 5e-324, 1e-200, 0.5, 1.0, 2.0, 5.0, 720.0, 1e200, sys.float_info.max, math.inf]

@@ -21,6 +21,12 @@ fn evaluate(name: Str, z: Complex, w: Complex) -> Complex? {
     "sinh" => z.sinh()
     "cosh" => z.cosh()
     "tanh" => z.tanh()
+    "asin" => z.asin()
+    "acos" => z.acos()
+    "atan" => z.atan()
+    "asinh" => z.asinh()
+    "acosh" => z.acosh()
+    "atanh" => z.atanh()
     else => none
   }
 }
