@@ -6,7 +6,7 @@
 pub module
 
 part parts/any_number, parts/arithmetic, parts/polar, parts/roots, parts/exponential
-part parts/trigonometry, parts/inverses
+part parts/trigonometry, parts/inverses, parts/powers
 
 import big
 import math { pi }

@@ -38,7 +38,7 @@ fn is_small(n: Int) -> Bool { -2_000_000_000 <= n <= 2_000_000_000 }
 
 // `identical` tells the two zeros apart, so this covers both sides of each cut. A NaN has no sign
 // to mirror.
-spec fn respects_conjugates<T: Float + Ordered>(z: Complex<T>) -> Bool {
+spec fn respects_conjugates<T: Float + Ordered>(z: Complex<T>, w: Complex<T>, n: Int) -> Bool {
   identical(z.conj().reciprocal(), z.reciprocal().conj())
     and identical(z.conj().sqrt(), z.sqrt().conj())
     and identical(z.conj().exp(), z.exp().conj())
@@ -55,11 +55,19 @@ spec fn respects_conjugates<T: Float + Ordered>(z: Complex<T>) -> Bool {
     and identical(z.conj().asinh(), z.asinh().conj())
     and identical(z.conj().acosh(), z.acosh().conj())
     and identical(z.conj().atanh(), z.atanh().conj())
+    and identical(z.conj().powi(n), z.powi(n).conj())
+    and identical(z.conj().powf(w.re), z.powf(w.re).conj())
+    and identical(z.conj().pow(w.conj()), z.pow(w).conj())
 }
 
-pub proof fn conjugates_are_respected(z: Complex<F64>, single: Complex<F32>) {
-  require not z.im.is_nan(), not single.im.is_nan()
+pub proof fn conjugates_are_respected(z: Complex<F64>, w: Complex<F64>, n: Int) {
+  require not z.im.is_nan()
 
-  claim respects_conjugates(z)
-  claim respects_conjugates(single)
+  claim respects_conjugates(z, w, n)
+}
+
+pub proof fn conjugates_are_respected_in_f32(z: Complex<F32>, w: Complex<F32>, n: Int) {
+  require not z.im.is_nan()
+
+  claim respects_conjugates(z, w, n)
 }

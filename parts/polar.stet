@@ -20,6 +20,28 @@ pub fn Complex.from_polar(magnitude: T, angle: T) -> Complex<T> {
 // Returns the point on the unit circle at this angle, or NaN if the angle isn't finite.
 fn unit_at(angle: F64) -> Complex { Complex(angle.cos_full_range(), angle.sin_full_range()) }
 
+// Returns `unit_at(half_turns * pi)`, but lands exactly on an axis when it should, which a rounded
+// pi never does.
+fn unit_at_half_turns(half_turns: F64) -> Complex {
+  if not half_turns.is_finite() { return undefined }
+  within_turn = half_turns.abs() % 2
+  quarters = (2 * within_turn).round()
+  Complex { re, im } = unit_at((within_turn - quarters / 2) * pi)
+
+  // Subtracting from 0 keeps a zero positive, where negating wouldn't.
+  unit = if quarters == 1 {
+    Complex(0 - im, re)
+  } else if quarters == 2 {
+    Complex(-re, 0 - im)
+  } else if quarters == 3 {
+    Complex(im, -re)
+  } else {
+    Complex(re, im)
+  }
+
+  if has_minus_sign(half_turns) { unit.conj() } else { unit }
+}
+
 // Returns unit * magnitude, except that a number on an axis stays on it, and that zero and infinity
 // don't need a direction.
 fn stretched(unit: Complex, magnitude: F64) -> Complex {

@@ -75,6 +75,27 @@ def error_by_magnitude(actual, exact, z, w):
     return max(part_error(actual.real, exact.real, size), part_error(actual.imag, exact.imag, size))
 
 
+def error_of_power(actual, exact, z, w):
+    """Allows for the way in which a power magnifies a rounding of its base or its exponent."""
+    return error_by_magnitude(actual, exact, z, w) / float(1 + abs(w) * (1 + abs(mp.log(z))))
+
+
+def error_of_whole_power(actual, exact, z, w):
+    return error_by_magnitude(actual, exact, z, w) / max(1, abs(w))
+
+
+def random_whole():
+    return complex(rng.choice([rng.randint(-4, 4), rng.randint(-2000, 2000)]))
+
+
+def random_real():
+    return complex(rng.choice([rng.uniform(-2, 2), rng.uniform(-2000, 2000), rng.randint(-99, 99)]))
+
+
+def random_exponent():
+    return complex(rng.uniform(-2, 2), random_real().real)
+
+
 def unary(reference):
     return (lambda z, w: reference(z), error_by_part, lambda: 0j)
 
@@ -100,6 +121,9 @@ FUNCTIONS = {
     "asinh": unary(mp.asinh),
     "acosh": unary(mp.acosh),
     "atanh": unary(mp.atanh),
+    "powi": (lambda z, w: z ** int(w.real), error_of_whole_power, random_whole),
+    "powf": (mp.power, error_of_power, random_real),
+    "pow": (mp.power, error_of_power, random_exponent),
 }
 
 calls = [

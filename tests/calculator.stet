@@ -27,6 +27,9 @@ fn evaluate(name: Str, z: Complex, w: Complex) -> Complex? {
     "asinh" => z.asinh()
     "acosh" => z.acosh()
     "atanh" => z.atanh()
+    "powi" => z.powi(try w.re.to_int())
+    "powf" => z.powf(w.re)
+    "pow" => z.pow(w)
     else => none
   }
 }
