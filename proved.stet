@@ -58,6 +58,7 @@ spec fn respects_conjugates<T: Float + Ordered>(z: Complex<T>, w: Complex<T>, n:
     and identical(z.conj().powi(n), z.powi(n).conj())
     and identical(z.conj().powf(w.re), z.powf(w.re).conj())
     and identical(z.conj().pow(w.conj()), z.pow(w).conj())
+    and if n >= 1 { identical(z.conj().root(n), z.root(n).conj()) }
 }
 
 pub proof fn conjugates_are_respected(z: Complex<F64>, w: Complex<F64>, n: Int) {

@@ -96,6 +96,10 @@ def random_exponent():
     return complex(rng.uniform(-2, 2), random_real().real)
 
 
+def random_degree():
+    return complex(rng.choice([rng.randint(1, 9), rng.randint(1, 2000), rng.randint(1, 2**53)]))
+
+
 def unary(reference):
     return (lambda z, w: reference(z), error_by_part, lambda: 0j)
 
@@ -124,6 +128,7 @@ FUNCTIONS = {
     "powi": (lambda z, w: z ** int(w.real), error_of_whole_power, random_whole),
     "powf": (mp.power, error_of_power, random_real),
     "pow": (mp.power, error_of_power, random_exponent),
+    "root": (lambda z, w: z ** (1 / mp.mpf(w.real)), error_by_magnitude, random_degree),
 }
 
 calls = [

@@ -1,7 +1,7 @@
 // Lets the scripts in test/ call the package. Each line of input is a function's name and the parts
 // of two numbers, and each line of output is the parts of the result. A part is a float's bits, in
 // decimal. A function of one number ignores the second.
-import complex { Complex }
+import complex { Complex, Degree }
 import io
 
 data BadLine { line: Text }
@@ -30,6 +30,7 @@ fn evaluate(name: Str, z: Complex, w: Complex) -> Complex? {
     "powi" => z.powi(try w.re.to_int())
     "powf" => z.powf(w.re)
     "pow" => z.pow(w)
+    "root" => z.root(try Degree.of(try w.re.to_int()))
     else => none
   }
 }
