@@ -1,5 +1,5 @@
 // Laws about the package. This file is only here for its proofs, and users can't import it.
-import ./complex { Complex, ComplexOver }
+import ./complex { Complex, ComplexOver, Degree }
 
 // A claim's own arithmetic is exact, so these say that a call which returns has lost nothing.
 pub proof fn integers_are_exact(z: ComplexOver<Int>, w: ComplexOver<Int>) {
@@ -71,4 +71,28 @@ pub proof fn conjugates_are_respected_in_f32(z: Complex<F32>, w: Complex<F32>, n
   require not z.im.is_nan()
 
   claim respects_conjugates(z, w, n)
+}
+
+// Calls everything that takes a float, apart from `roots`, whose list could outgrow memory.
+fn use_floats<T: Float + Ordered>(z: Complex<T>, w: Complex<T>, n: Int, degree: Degree) {
+  _ = (z.is_zero(), z.is_finite(), z.is_infinite(), z.is_nan(), Complex<T>.nearest(z.to_f64()))
+  _ = (z + w, z - w, -z, z * w, z / w, z.conj(), z.reciprocal())
+  _ = (z.abs(), z.arg(), z.to_polar(), Complex.from_polar(z.re, z.im))
+  _ = (z.sqrt(), z.root(degree), z.powi(n), z.powf(w.re), z.pow(w), z.exp(), z.ln())
+  _ = (z.sin(), z.cos(), z.tan(), z.sinh(), z.cosh(), z.tanh())
+  _ = (z.asin(), z.acos(), z.atan(), z.asinh(), z.acosh(), z.atanh())
+}
+
+pub fn use_f64s(z: Complex<F64>, w: Complex<F64>, n: Int, degree: Degree) {
+  claim never panics
+  claim terminates
+
+  use_floats(z, w, n, degree)
+}
+
+pub fn use_f32s(z: Complex<F32>, w: Complex<F32>, n: Int, degree: Degree) {
+  claim never panics
+  claim terminates
+
+  use_floats(z, w, n, degree)
 }
