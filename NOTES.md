@@ -18,3 +18,11 @@
 5. On a branch cut, the sign of my zero picks the side. A function of a conjugate is the conjugate
    of the function.
 6. No float crashes my program, not even a zero, an infinity or a NaN.
+
+## Other rules
+- Unsigned integers and Decimals can't be parts as they are. The first have no negatives, and the
+  second can't be multiplied together.
+- A `Complex` prints as `3+4i`, and shows the sign of a zero. `==` compares parts as floats do, so it
+  ignores that sign, and a NaN equals nothing.
+- `roots` goes counterclockwise from the principal root. A degree has to be at least 1.
+- `from_polar` takes a negative magnitude, which points the opposite way.

@@ -1,4 +1,114 @@
 # complex
 
-Complex arithmetic over any numeric type, with polar form, powers, roots and elementary functions
-for floats.
+Complex numbers for Stet: arithmetic over any numeric type, and for floats also division, polar
+form, powers, roots and the elementary functions, with C's branch cuts and no needless overflow.
+
+Add it to a project with `stet add DIR you/complex`, where DIR is this folder.
+
+```stet
+import you/complex { Complex, ComplexOver, i }
+
+fn main() {
+  z = Complex(3.0, 4.0)
+  Console.print("{(z * z + 1) / (2 * i)}")        // 12+3i
+  Console.print("{z.abs()} {z.sqrt()}")           // 5 2+1i
+  Console.print("{Complex(-4.0, -0.0).sqrt()}")   // 0-2i, from below the cut
+
+  exact = ComplexOver(3, 4).mul(ComplexOver(1, -2))
+  Console.print("{exact.re} {exact.im}")          // 11 -2
+}
+```
+
+demo/main.stet works out a circuit's impedance and a map projection, and brings a numeric type of
+its own. Build it with `stet build demo/main.stet -o demo-program`.
+
+## The two types
+
+**`Complex`** has F64 parts, and `Complex<F32>` has F32 parts. Write `Complex(3.0, 4.0)` or
+`Complex<F32>(3, 4)`. Code that's generic over `Float` or `Smooth`, such as `math.sum`, takes them.
+
+| For | Use |
+|-|-|
+| Arithmetic | `+ - * /` with complex or real numbers, `conj`, `reciprocal` |
+| Polar form | `abs`, `arg`, `to_polar`, `Complex.from_polar(magnitude, angle)` |
+| Powers | `powi(whole)`, `powf(real)`, `pow(complex)` |
+| Roots | `sqrt`, `root(degree)`, and `roots(degree)` for all of them |
+| Elementary functions | `exp`, `ln`, `sin`, `cos`, `tan`, `sinh`, `cosh`, `tanh` |
+| Their inverses | `asin`, `acos`, `atan`, `asinh`, `acosh`, `atanh` |
+| Kinds of value | `is_zero`, `is_finite`, `is_infinite`, `is_nan` |
+| Precision | `to_f64`, `Complex<F32>.nearest(z)` |
+
+**`ComplexOver<T>`** has `add`, `sub`, `mul`, `neg`, `conj` and `abs_squared`. T is a signed
+integer, a `big.Integer`, a float, or any type of yours with a line for `Arithmetic`, such as a
+fraction. It's as exact as T is. A fixed-size integer panics if any step overflows.
+
+## Branch cuts
+
+Each function returns its principal value. On a cut, 0.0 counts as just above the real axis or just
+right of the imaginary one, and -0.0 as just below or left. Negating a number flips its zero too, so
+`-Complex(4.0, 0.0)` is below the cut and `Complex(-4.0, 0.0)` is above it.
+
+| Function | Cut | Principal value |
+|-|-|-|
+| `arg` | real axis below 0 | from -π to π |
+| `ln` | real axis below 0 | im from -π to π |
+| `sqrt` | real axis below 0 | re ≥ 0 |
+| `root(n)` | real axis below 0 | angle from -π/n to π/n |
+| `powf`, `pow` | real axis below 0, unless the exponent is whole | e^(w ln z) |
+| `asin` | real axis below -1 and above 1 | re from -π/2 to π/2 |
+| `acos` | real axis below -1 and above 1 | re from 0 to π |
+| `atanh` | real axis below -1 and above 1 | im from -π/2 to π/2 |
+| `acosh` | real axis below 1 | re ≥ 0, im from -π to π |
+| `atan` | imaginary axis below -i and above i | re from -π/2 to π/2 |
+| `asinh` | imaginary axis below -i and above i | im from -π/2 to π/2 |
+
+## Infinities, NaN and zero
+
+Nothing fails or panics on a float. Special values follow Annex G of the C standard.
+
+- A number with an infinite part is infinite, even if its other part is NaN. That NaN means that its
+  direction is unknown. Any other number with a NaN part is NaN.
+- Infinity times anything but zero or NaN is infinite. A finite number over infinity is zero, and
+  anything but zero or NaN over zero is infinite. 0/0, ∞/∞ and 0 × ∞ are NaN.
+- Sums, differences, and scaling by a real number work on each part alone.
+- `ln(0)` has a real part of -∞. `atanh(±1)` and `atan(±i)` are infinite.
+- Anything to the power 0 is 1, even zero or NaN. Otherwise a NaN base or exponent gives NaN.
+- Zero to any other power is zero if the exponent's real part is positive, infinite if it's
+  negative, and NaN if it's zero. An infinite base swaps the first two.
+- `pow` has no direction if the angle of its result overflows, which takes an exponent above 1e305.
+  It then gives zero or infinity if the magnitude is one of those, and otherwise NaN.
+
+## Accuracy
+
+These hold for all finite F64s, where ε is 2^-52. A subnormal result counts as having the size of
+the smallest normal number, and one that's within its error of the largest float may overflow. An
+F32 result is the F64 result, rounded.
+
+| Function | Error |
+|-|-|
+| `*`, `/`, `root` | 5ε of the result's magnitude |
+| `powi(n)` | that, times \|n\| |
+| `powf(w)`, `pow(w)` | that, times 1 + \|w\| (1 + \|ln z\|) |
+| `abs`, `arg`, `reciprocal`, `sqrt`, the elementary functions and their inverses | 5ε of each part |
+
+## What's proved
+
+The claims are in proved.stet, apart from the last.
+
+- With Int parts, each `ComplexOver` operation that returns is exact, and they obey the usual laws
+  of algebra. With parts of up to two billion, they all return.
+- A function of a conjugate is the conjugate of the function, down to the sign of zero, unless the
+  imaginary part is NaN. That covers `reciprocal`, `sqrt`, `root`, the powers, the elementary
+  functions and their inverses, in F64 and F32. For `pow`, the exponent is conjugated too.
+- No float makes an operator or a mathematical function panic or loop forever. That leaves out
+  `roots`, whose list has to fit in memory.
+- `roots(n)` returns n numbers, and the first is `root(n)`.
+
+## What's only tested
+
+- The accuracy above, and with it the principal values and the lack of needless overflow.
+  test/accuracy.py compares random inputs from the whole range with mpmath, if that's installed.
+- That the side of a cut is the one that's documented, and the special values.
+  test/special_values.py compares `sqrt`, the elementary functions and their inverses with glibc.
+- The round trips through polar form and through a square root, and the rest of `roots`.
+- `ComplexOver` with parts other than Int.
