@@ -62,12 +62,10 @@ failures = 0
 for (name, z, _), actual in zip(calls, evaluate(calls)):
     expected = call_c(name, z)
 
-    # C leaves some signs open when neither part is finite, and that of the zero in a cosine that's
-    # NaN + 0i.
-    is_open = not math.isfinite(z.real) and not math.isfinite(z.imag)
-    is_open |= name in ("cos", "cosh") and math.isnan(expected.real)
+    # C leaves the sign open when a sine or a cosine is NaN + 0i or NaN + infinity * i.
+    is_open = name in ("sin", "cos", "cosh") and math.isnan(expected.real)
     if not all(
-        agrees(ours, theirs, has_sign=not (is_open and abs(theirs) in (0, math.inf)))
+        agrees(ours, theirs, has_sign=not is_open)
         for ours, theirs in [(actual.real, expected.real), (actual.imag, expected.imag)]
     ):
         print(f"{name}({z}) gave {actual}, and C gives {expected}")

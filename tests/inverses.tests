@@ -1,5 +1,5 @@
 import math { pi }
-import ./helpers { c, edges, inf, is_close, is_same, largest, samples }
+import ./helpers { c, edges, inf, is_close, is_same, largest, nan, samples }
 
 // These are acosh(2) and atanh(1/2).
 const height = 1.3169578969248168
@@ -58,4 +58,9 @@ test "the largest and smallest arguments keep their digits" {
 
   tiny = c(1e-300, -3e-300)
   expect is_close(tiny.asin(), tiny) and is_close(tiny.atan(), tiny)
+}
+
+test "infinite and NaN arguments" {
+  expect is_same(c(-inf, 1).acos(), c(pi, -inf)) and is_same(c(inf, 1).atanh(), c(0, pi / 2))
+  expect is_same(c(inf, nan).atanh(), c(0, nan)) and c(1e200, nan).atanh().re.is_nan()
 }
