@@ -95,8 +95,9 @@ F32 result is the F64 result, rounded.
 
 The claims are in proved.stet, apart from the last.
 
-- With Int parts, each `ComplexOver` operation that returns is exact, and they obey the usual laws
-  of algebra. With parts of up to two billion, they all return.
+- With parts of any signed integer type or `big.Integer`, each `ComplexOver` operation that returns
+  is exact. They all return if the parts are no larger than 7 for i8, 127 for i16, 32,767 for i32,
+  two billion for Int or 9e18 for i128. With Int parts they also obey the usual laws of algebra.
 - A function of a conjugate is the conjugate of the function, down to the sign of zero, unless the
   imaginary part is NaN. That covers `reciprocal`, `sqrt`, `root`, the powers, the elementary
   functions and their inverses, in F64 and F32. For `pow`, the exponent is conjugated too.
@@ -111,4 +112,4 @@ The claims are in proved.stet, apart from the last.
 - That the side of a cut is the one that's documented, and the special values.
   test/special_values.py compares `sqrt`, the elementary functions and their inverses with glibc.
 - The round trips through polar form and through a square root, and the rest of `roots`.
-- `ComplexOver` with parts other than Int.
+- `ComplexOver` with floats or fractions as parts.

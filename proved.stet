@@ -1,5 +1,6 @@
 // Laws about the package. This file is only here for its proofs, and users can't import it.
-import ./complex { Complex, ComplexOver, Degree }
+import big
+import ./complex { Arithmetic, Complex, ComplexOver, Degree }
 
 // A claim's own arithmetic is exact, so these say that a call which returns has lost nothing.
 pub proof fn integers_are_exact(z: ComplexOver<Int>, w: ComplexOver<Int>) {
@@ -9,6 +10,70 @@ pub proof fn integers_are_exact(z: ComplexOver<Int>, w: ComplexOver<Int>) {
   claim z.neg().re == -z.re and z.neg().im == -z.im
   claim z.conj().re == z.re and z.conj().im == -z.im
   claim z.abs_squared() == z.re * z.re + z.im * z.im
+}
+
+// Each size of integer has its own `Arithmetic` line, and so needs its own law. The prover won't
+// suppose that a product of the narrower ones returns, so a function makes that call.
+pub proof fn i8s_are_exact(z: ComplexOver<i8>, w: ComplexOver<i8>) {
+  claim z.add(w).re == z.re + w.re and z.add(w).im == z.im + w.im
+  claim z.sub(w).re == z.re - w.re and z.sub(w).im == z.im - w.im
+  claim z.neg().re == -z.re and z.neg().im == -z.im
+  claim z.conj().re == z.re and z.conj().im == -z.im
+  claim z.abs_squared() == z.re * z.re + z.im * z.im
+}
+
+pub fn multiply_i8s(z: ComplexOver<i8>, w: ComplexOver<i8>) -> ComplexOver<i8> {
+  claim result.re == z.re * w.re - z.im * w.im and result.im == z.re * w.im + z.im * w.re
+
+  z.mul(w)
+}
+
+pub proof fn i16s_are_exact(z: ComplexOver<i16>, w: ComplexOver<i16>) {
+  claim z.add(w).re == z.re + w.re and z.add(w).im == z.im + w.im
+  claim z.sub(w).re == z.re - w.re and z.sub(w).im == z.im - w.im
+  claim z.neg().re == -z.re and z.neg().im == -z.im
+  claim z.conj().re == z.re and z.conj().im == -z.im
+  claim z.abs_squared() == z.re * z.re + z.im * z.im
+}
+
+pub fn multiply_i16s(z: ComplexOver<i16>, w: ComplexOver<i16>) -> ComplexOver<i16> {
+  claim result.re == z.re * w.re - z.im * w.im and result.im == z.re * w.im + z.im * w.re
+
+  z.mul(w)
+}
+
+pub proof fn i32s_are_exact(z: ComplexOver<i32>, w: ComplexOver<i32>) {
+  claim z.add(w).re == z.re + w.re and z.add(w).im == z.im + w.im
+  claim z.sub(w).re == z.re - w.re and z.sub(w).im == z.im - w.im
+  claim z.neg().re == -z.re and z.neg().im == -z.im
+  claim z.conj().re == z.re and z.conj().im == -z.im
+  claim z.abs_squared() == z.re * z.re + z.im * z.im
+}
+
+pub fn multiply_i32s(z: ComplexOver<i32>, w: ComplexOver<i32>) -> ComplexOver<i32> {
+  claim result.re == z.re * w.re - z.im * w.im and result.im == z.re * w.im + z.im * w.re
+
+  z.mul(w)
+}
+
+pub proof fn i128s_are_exact(z: ComplexOver<i128>, w: ComplexOver<i128>) {
+  claim z.add(w).re == z.re + w.re and z.add(w).im == z.im + w.im
+  claim z.sub(w).re == z.re - w.re and z.sub(w).im == z.im - w.im
+  claim z.mul(w).re == z.re * w.re - z.im * w.im and z.mul(w).im == z.re * w.im + z.im * w.re
+  claim z.neg().re == -z.re and z.neg().im == -z.im
+  claim z.conj().re == z.re and z.conj().im == -z.im
+  claim z.abs_squared() == z.re * z.re + z.im * z.im
+}
+
+pub proof fn big_integers_are_exact(z: ComplexOver<big.Integer>, w: ComplexOver<big.Integer>) {
+  spec (a, b, x, y) = (z.re.value(), z.im.value(), w.re.value(), w.im.value())
+
+  claim z.add(w).re.value() == a + x and z.add(w).im.value() == b + y
+  claim z.sub(w).re.value() == a - x and z.sub(w).im.value() == b - y
+  claim z.mul(w).re.value() == a * x - b * y and z.mul(w).im.value() == a * y + b * x
+  claim z.neg().re.value() == -a and z.neg().im.value() == -b
+  claim z.conj().re.value() == a and z.conj().im.value() == -b
+  claim z.abs_squared().value() == a * a + b * b
 }
 
 // These would catch a slip in a formula that the claims above had copied.
@@ -35,6 +100,25 @@ pub fn use_small_integers(
 }
 
 fn is_small(n: Int) -> Bool { -2_000_000_000 <= n <= 2_000_000_000 }
+
+// Nor do these overflow the other sizes, so code that always panicked wouldn't pass for exact.
+pub fn use_small_parts(i8s: [i8; 4], i16s: [i16; 4], i32s: [i32; 4], i128s: [i128; 4]) {
+  require i8s.all(n => -7 <= n <= 7), i16s.all(n => -127 <= n <= 127)
+  require i32s.all(n => -32_767 <= n <= 32_767)
+  require i128s.all(n => -9_000_000_000_000_000_000 <= n <= 9_000_000_000_000_000_000)
+
+  claim never panics
+
+  use_parts(i8s)
+  use_parts(i16s)
+  use_parts(i32s)
+  use_parts(i128s)
+}
+
+inline fn use_parts<T: Arithmetic>(parts: [T; 4]) {
+  (z, w) = (ComplexOver(parts[0], parts[1]), ComplexOver(parts[2], parts[3]))
+  _ = (z.add(w), z.sub(w), z.mul(w), z.neg(), z.conj(), z.abs_squared())
+}
 
 // `identical` tells the two zeros apart, so this covers both sides of each cut. A NaN has no sign
 // to mirror.

@@ -1,5 +1,7 @@
 import big
 import complex { Arithmetic, ComplexOver }
+import sim
+import tasks
 
 // Checks each operation on 3 + 4i and 1 - 2i. `of` makes a part from a small integer.
 fn expect_arithmetic<T: Arithmetic + Equal>(of: fn(Int) -> T) {
@@ -22,6 +24,35 @@ test "each of Stet's signed numbers can be a part" {
   expect_arithmetic(n => F32(n))
   expect_arithmetic(n => F64(n))
   expect_arithmetic(n => big.Integer.from_int(n))
+}
+
+type Operation = add | sub | mul | neg | conj | abs_squared
+
+// Whether the operation panics on parts at the ends of T's range, where its result can't fit.
+fn is_stopped<T: Arithmetic>(operation: Operation, least: T, most: T) -> Bool {
+  (z, w) = (ComplexOver(most, least), ComplexOver(least, most))
+  tasks.isolated(() => match operation {
+    :add => _ = z.add(z)
+    :sub => _ = z.sub(w)
+    :mul => _ = z.mul(ComplexOver(most, most.sub(most)))
+    :neg => _ = z.neg()
+    :conj => _ = z.conj()
+    :abs_squared => _ = ComplexOver(most, most.sub(most)).abs_squared()
+  }) catch tasks.StopReport(_) {
+    return true
+  }
+
+  false
+}
+
+test "a fixed-size integer that overflows panics, and doesn't wrap or saturate" {
+  sim.allow_panics(5)
+  operation = each(Operation.all)
+  expect is_stopped(operation, i8.min_value(), i8.max_value())
+  expect is_stopped(operation, i16.min_value(), i16.max_value())
+  expect is_stopped(operation, i32.min_value(), i32.max_value())
+  expect is_stopped(operation, Int.min_value(), Int.max_value())
+  expect is_stopped(operation, i128.min_value(), i128.max_value())
 }
 
 test "big integers stay exact" {
