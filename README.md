@@ -80,16 +80,16 @@ Nothing fails or panics on a float. Special values follow Annex G of the C stand
 
 ## Accuracy
 
-These hold for all finite F64s, where ε is 2^-52. A subnormal result counts as having the size of
-the smallest normal number, and one that's within its error of the largest float may overflow. An
-F32 result is the F64 result, rounded.
+These hold for all finite F64s, on the axes and the cuts too, where ε is 2^-52. A subnormal result
+counts as having the size of the smallest normal number, and one that's within its error of the
+largest float may overflow. An F32 result is the F64 result, rounded.
 
 | Function | Error |
 |-|-|
 | `*`, `/`, `root` | 5ε of the result's magnitude |
 | `powi(n)` | that, times \|n\| |
 | `powf(w)`, `pow(w)` | that, times 1 + \|w\| (1 + \|ln z\|) |
-| `abs`, `arg`, `reciprocal`, `sqrt`, the elementary functions and their inverses | 5ε of each part |
+| `abs`, `arg`, `from_polar`, `reciprocal`, `sqrt`, the elementary functions and their inverses | 5ε of each part |
 
 ## What's proved
 

@@ -1,7 +1,8 @@
 #!/usr/bin/env python3
 """Measures the package's error against mpmath, over the whole range of finite floats.
 
-An argument sets how many inputs each function gets, and a second one sets the seed.
+An argument sets how many inputs each function gets off the axes, and it gets half as many on them.
+A second argument sets the seed.
 """
 
 import math
@@ -29,9 +30,14 @@ OVERFLOW = mp.ldexp(1, 1024)
 # The error that README.md promises, in epsilons.
 LIMIT = 5
 
+WITH_CUTS = "polar sqrt ln asin acos atan asinh acosh atanh powf pow root".split()
+
+# These results are infinite, and special_values.py covers them.
+POLES = {"atanh": (1, -1), "atan": (1j, -1j)}
+
 
 def random_part():
-    """Returns a float other than zero, since mpmath's zero has no sign."""
+    """Returns a float other than zero."""
     size = rng.choice([
         rng.uniform(0.01, 4),
         rng.uniform(0.01, 4),
@@ -50,6 +56,26 @@ def random_number():
         angle = rng.uniform(-math.pi, math.pi)
         return complex(math.cos(angle), math.sin(angle))
     return complex(random_part(), random_part())
+
+
+def random_on_axis():
+    """Returns a number with one zero part, of either sign. Every cut lies on an axis."""
+    part, zero = random_part(), rng.choice([0.0, -0.0])
+    return rng.choice([complex(part, zero), complex(zero, part)])
+
+
+def random_anywhere():
+    return rng.choice([random_number, random_on_axis])()
+
+
+def exactly(name, z):
+    """Returns z for mpmath, whose zero has no sign.
+
+    For a function with a cut, a zero becomes a number of its sign that's far too small to change a
+    float's digits, even under a square root. That puts z on the side that its zero picks.
+    """
+    nudge = mp.ldexp(1, -2400) if name in WITH_CUTS else 0
+    return mp.mpc(*(part or math.copysign(1, part) * nudge for part in (z.real, z.imag)))
 
 
 def part_error(actual, exact, size):
@@ -93,7 +119,9 @@ def random_real():
 
 
 def random_exponent():
-    return complex(rng.uniform(-2, 2), random_real().real)
+    parts = [rng.choice([rng.uniform(-2, 2), 0.0, -0.0]), random_real().real]
+    rng.shuffle(parts)
+    return complex(*parts)
 
 
 def random_degree():
@@ -106,10 +134,12 @@ def unary(reference):
 
 # Each function has its exact value, its measure of error and a source of second arguments.
 FUNCTIONS = {
-    "times": (lambda z, w: z * w, error_by_magnitude, random_number),
-    "over": (lambda z, w: z / w, error_by_magnitude, random_number),
+    "times": (lambda z, w: z * w, error_by_magnitude, random_anywhere),
+    "over": (lambda z, w: z / w, error_by_magnitude, random_anywhere),
+    "real_over": (lambda z, w: w.real / z, error_by_magnitude, random_anywhere),
     "reciprocal": unary(lambda z: 1 / z),
     "polar": unary(lambda z: mp.mpc(abs(z), mp.arg(z))),
+    "from_polar": unary(lambda z: z.real * mp.expj(z.imag)),
     "sqrt": unary(mp.sqrt),
     "exp": unary(mp.exp),
     "ln": unary(mp.log),
@@ -132,14 +162,15 @@ FUNCTIONS = {
 }
 
 calls = [
-    (name, random_number(), second())
+    (name, z, second())
     for name, (_, _, second) in FUNCTIONS.items()
-    for _ in range(COUNT)
+    for z in [random_number() for _ in range(COUNT)] + [random_on_axis() for _ in range(COUNT // 2)]
+    if z not in POLES.get(name, ())
 ]
 worst = {}
 for (name, z, w), actual in zip(calls, evaluate(calls)):
     reference, measure, _ = FUNCTIONS[name]
-    error = measure(actual, reference(mp.mpc(z), mp.mpc(w)), z, w)
+    error = measure(actual, reference(exactly(name, z), mp.mpc(w)), z, w)
     if name not in worst or error > worst[name][0]:
         worst[name] = (error, z, w, actual)
 

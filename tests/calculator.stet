@@ -10,8 +10,10 @@ fn evaluate(name: Str, z: Complex, w: Complex) -> Complex? {
   match name {
     "times" => z * w
     "over" => z / w
+    "real_over" => w.re / z
     "reciprocal" => z.reciprocal()
     "polar" => Complex(z.abs(), z.arg())
+    "from_polar" => Complex.from_polar(z.re, z.im)
     "sqrt" => z.sqrt()
     "exp" => z.exp()
     "ln" => z.ln()
