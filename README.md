@@ -108,8 +108,12 @@ The claims are in proved.stet, apart from the last.
 ## What's only tested
 
 - The accuracy above, and with it the principal values and the lack of needless overflow.
-  test/accuracy.py compares random inputs from the whole range with mpmath, if that's installed.
+  test/accuracy.py compares random inputs from the whole range with mpmath.
 - That the side of a cut is the one that's documented, and the special values.
   test/special_values.py compares `sqrt`, the elementary functions and their inverses with glibc.
 - The round trips through polar form and through a square root, and the rest of `roots`.
 - `ComplexOver` with floats or fractions as parts.
+
+Neither script ever skips. tests/approved/ has a hash of the results that each reference last
+approved, and the results have to match it, even on a machine without mpmath or glibc. After a
+change that alters a result, run the script with `--approve` on a machine that has its reference.

@@ -2,7 +2,7 @@
 """Measures the package's error against mpmath, over the whole range of finite floats.
 
 An argument sets how many inputs each function gets off the axes, and it gets half as many on them.
-A second argument sets the seed.
+A second argument sets the seed. See tests/approved.py for --approve.
 """
 
 import math
@@ -10,22 +10,20 @@ import random
 import sys
 
 sys.path.insert(0, "tests")
-from calculator import evaluate, skip
+import approved
+from calculator import evaluate
 
 try:
     import mpmath as mp
+
+    # This is enough to subtract the squares of the largest and smallest floats exactly.
+    mp.mp.prec = 4400
 except ImportError:
-    skip("Python's mpmath isn't installed")
+    mp = None
 
-# This is enough to subtract the squares of the largest and smallest floats exactly.
-mp.mp.prec = 4400
-
-COUNT = int(sys.argv[1]) if len(sys.argv) > 1 else 400
-rng = random.Random(int(sys.argv[2]) if len(sys.argv) > 2 else 1)
-
-EPSILON = mp.ldexp(1, -52)
-SMALLEST_NORMAL = mp.mpf(sys.float_info.min)
-OVERFLOW = mp.ldexp(1, 1024)
+ARGUMENTS = [int(argument) for argument in sys.argv[1:] if argument != "--approve"]
+COUNT = ARGUMENTS[0] if ARGUMENTS else 400
+rng = random.Random(ARGUMENTS[1] if len(ARGUMENTS) > 1 else 1)
 
 # The error that README.md promises, in epsilons.
 LIMIT = 5
@@ -53,8 +51,10 @@ def random_part():
 
 def random_number():
     if rng.random() < 0.1:
-        angle = rng.uniform(-math.pi, math.pi)
-        return complex(math.cos(angle), math.sin(angle))
+        # This is on the unit circle. A sine or a cosine could differ from one machine to another.
+        x, y = rng.uniform(-1, 1), rng.uniform(-1, 1)
+        length = math.sqrt(x * x + y * y)
+        return complex(x / length, y / length)
     return complex(random_part(), random_part())
 
 
@@ -85,8 +85,8 @@ def part_error(actual, exact, size):
     if math.isinf(actual):
         # An infinity stands for the nearest value that would overflow.
         sign = math.copysign(1, actual)
-        actual = sign * max(sign * exact, OVERFLOW)
-    return float(abs(actual - exact) / (max(size, SMALLEST_NORMAL) * EPSILON))
+        actual = sign * max(sign * exact, mp.ldexp(1, 1024))
+    return float(abs(actual - exact) / mp.ldexp(max(size, sys.float_info.min), -52))
 
 
 def error_by_part(actual, exact, z, w):
@@ -132,6 +132,10 @@ def unary(reference):
     return (lambda z, w: reference(z), error_by_part, lambda: 0j)
 
 
+def from_mpmath(name):
+    return unary(lambda z: getattr(mp, name)(z))
+
+
 # Each function has its exact value, its measure of error and a source of second arguments.
 FUNCTIONS = {
     "times": (lambda z, w: z * w, error_by_magnitude, random_anywhere),
@@ -140,24 +144,24 @@ FUNCTIONS = {
     "reciprocal": unary(lambda z: 1 / z),
     "polar": unary(lambda z: mp.mpc(abs(z), mp.arg(z))),
     "from_polar": unary(lambda z: z.real * mp.expj(z.imag)),
-    "sqrt": unary(mp.sqrt),
-    "exp": unary(mp.exp),
-    "ln": unary(mp.log),
-    "sin": unary(mp.sin),
-    "cos": unary(mp.cos),
-    "tan": unary(mp.tan),
-    "sinh": unary(mp.sinh),
-    "cosh": unary(mp.cosh),
-    "tanh": unary(mp.tanh),
-    "asin": unary(mp.asin),
-    "acos": unary(mp.acos),
-    "atan": unary(mp.atan),
-    "asinh": unary(mp.asinh),
-    "acosh": unary(mp.acosh),
-    "atanh": unary(mp.atanh),
+    "sqrt": from_mpmath("sqrt"),
+    "exp": from_mpmath("exp"),
+    "ln": from_mpmath("log"),
+    "sin": from_mpmath("sin"),
+    "cos": from_mpmath("cos"),
+    "tan": from_mpmath("tan"),
+    "sinh": from_mpmath("sinh"),
+    "cosh": from_mpmath("cosh"),
+    "tanh": from_mpmath("tanh"),
+    "asin": from_mpmath("asin"),
+    "acos": from_mpmath("acos"),
+    "atan": from_mpmath("atan"),
+    "asinh": from_mpmath("asinh"),
+    "acosh": from_mpmath("acosh"),
+    "atanh": from_mpmath("atanh"),
     "powi": (lambda z, w: z ** int(w.real), error_of_whole_power, random_whole),
-    "powf": (mp.power, error_of_power, random_real),
-    "pow": (mp.power, error_of_power, random_exponent),
+    "powf": (lambda z, w: z**w, error_of_power, random_real),
+    "pow": (lambda z, w: z**w, error_of_power, random_exponent),
     "root": (lambda z, w: z ** (1 / mp.mpf(w.real)), error_by_magnitude, random_degree),
 }
 
@@ -167,8 +171,13 @@ calls = [
     for z in [random_number() for _ in range(COUNT)] + [random_on_axis() for _ in range(COUNT // 2)]
     if z not in POLES.get(name, ())
 ]
+results = evaluate(calls)
+if mp is None:
+    print("Python's mpmath isn't installed, so this compares with the results that it approved")
+    sys.exit(not approved.matches("accuracy", calls, results))
+
 worst = {}
-for (name, z, w), actual in zip(calls, evaluate(calls)):
+for (name, z, w), actual in zip(calls, results):
     reference, measure, _ = FUNCTIONS[name]
     error = measure(actual, reference(exactly(name, z), mp.mpc(w)), z, w)
     if name not in worst or error > worst[name][0]:
@@ -176,4 +185,11 @@ for (name, z, w), actual in zip(calls, evaluate(calls)):
 
 for name, (error, z, w, actual) in worst.items():
     print(f"{name:10} {error:5.2f} epsilons at {z}, {w}, which gave {actual}")
-sys.exit(any(error > LIMIT for error, *_ in worst.values()))
+if any(error > LIMIT for error, *_ in worst.values()):
+    sys.exit(1)
+
+# Only the usual inputs have a record.
+if not ARGUMENTS:
+    if "--approve" in sys.argv:
+        approved.save("accuracy", calls, results)
+    sys.exit(not approved.matches("accuracy", calls, results))

@@ -1,5 +1,8 @@
 #!/usr/bin/env python3
-"""Compares the package with the C library at zeros, infinities and NaN, and on every branch cut."""
+"""Compares the package with the C library at zeros, infinities and NaN, and on every branch cut.
+
+See tests/approved.py for --approve.
+"""
 
 import ctypes
 import ctypes.util
@@ -8,13 +11,12 @@ import platform
 import sys
 
 sys.path.insert(0, "tests")
-from calculator import evaluate, skip
+import approved
+from calculator import evaluate
 
 # On these, a C complex number is passed in the same way as a struct of two doubles.
-if platform.libc_ver()[0] != "glibc" or platform.machine() not in ("x86_64", "aarch64"):
-    skip("this needs glibc, on x86-64 or 64-bit Arm")
-
-libm = ctypes.CDLL(ctypes.util.find_library("m"))
+HAS_GLIBC = platform.libc_ver()[0] == "glibc" and platform.machine() in ("x86_64", "aarch64")
+libm = ctypes.CDLL(ctypes.util.find_library("m")) if HAS_GLIBC else None
 
 C_NAMES = {
     "sqrt": "csqrt",
@@ -58,8 +60,13 @@ def agrees(actual, expected, has_sign):
 
 
 calls = [(name, complex(re, im), 0j) for name in C_NAMES for re in PARTS for im in PARTS]
+results = evaluate(calls)
+if libm is None:
+    print("There's no glibc for x86-64 or Arm, so this compares with the results that it approved")
+    sys.exit(not approved.matches("special_values", calls, results))
+
 failures = 0
-for (name, z, _), actual in zip(calls, evaluate(calls)):
+for (name, z, _), actual in zip(calls, results):
     expected = call_c(name, z)
 
     # C leaves the sign open when a sine or a cosine is NaN + 0i or NaN + infinity * i.
@@ -72,4 +79,9 @@ for (name, z, _), actual in zip(calls, evaluate(calls)):
         failures += 1
 
 print(f"{failures} of {len(calls)} results differ")
-sys.exit(failures > 0)
+if failures > 0:
+    sys.exit(1)
+
+if "--approve" in sys.argv:
+    approved.save("special_values", calls, results)
+sys.exit(not approved.matches("special_values", calls, results))

@@ -3,16 +3,7 @@
 import os
 import struct
 import subprocess
-import sys
 import tempfile
-
-
-def skip(reason):
-    print("skipped:", reason)
-    if "SKIP_FILE" in os.environ:
-        with open(os.environ["SKIP_FILE"], "w") as file:
-            file.write(reason)
-    sys.exit(0)
 
 
 def evaluate(calls):
