@@ -1,6 +1,10 @@
 # Notes
 
 ## Open questions about the spec
+- **Should `x / z`, for a real x, keep the side of a cut?** It doesn't always, which falls short of
+  rule 5: `(-1 / z).sqrt()` is the same for 2 + 0i and 2 - 0i. Stet turns x into x + 0i before the
+  package sees it, so a mend would also make (2 + 0i) / (1 + 0i) into 2 - 0i, across `asin`'s cut.
+  We kept the usual formula's zeros. `x * z.reciprocal()` does keep the side.
 - **Is it one type or two?** Stet gives operators only to records of floats. So floats get
   `Complex`, with `+ - * /` and all of the functions, and every other numeric type gets
   `ComplexOver`, with named methods. One type for both would have cost floats their operators.

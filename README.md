@@ -48,6 +48,11 @@ Each function returns its principal value. On a cut, 0.0 counts as just above th
 right of the imaginary one, and -0.0 as just below or left. Negating a number flips its zero too, so
 `-Complex(4.0, 0.0)` is below the cut and `Complex(-4.0, 0.0)` is above it.
 
+A real number x in `x + z`, `x - z`, `x * z` or `z / x` has no imaginary zero, so z's alone picks the
+side. But `x / z` is `(x + 0i) / z`, and between two complex numbers, zeros of opposite signs add up
+to 0.0. So `-1 / z` is above the cut for both 2 + 0i and 2 - 0i. Where the side matters, write
+`x * z.reciprocal()`.
+
 | Function | Cut | Principal value |
 |-|-|-|
 | `arg` | real axis below 0 | from -π to π |
@@ -101,6 +106,8 @@ The claims are in proved.stet, apart from the last.
 - A function of a conjugate is the conjugate of the function, down to the sign of zero, unless the
   imaginary part is NaN. That covers `reciprocal`, `sqrt`, `root`, the powers, the elementary
   functions and their inverses, in F64 and F32. For `pow`, the exponent is conjugated too.
+- `x + z`, `x - z`, `x * z`, the same with z first, and `z / x` work on each part alone, down to the
+  sign of zero, for a real x.
 - No float makes an operator or a mathematical function panic or loop forever. That leaves out
   `roots`, whose list has to fit in memory.
 - `roots(n)` returns n numbers, and the first is `root(n)`.

@@ -157,10 +157,43 @@ pub proof fn conjugates_are_respected_in_f32(z: Complex<F32>, w: Complex<F32>, n
   claim respects_conjugates(z, w, n)
 }
 
+// A real number has no imaginary zero that could cancel the sign of z's.
+spec fn works_by_part<T: Float + Ordered>(x: T, z: Complex<T>) -> Bool {
+  identical(x + z, Complex(x + z.re, z.im))
+    and identical(z + x, Complex(z.re + x, z.im))
+    and identical(x - z, Complex(x - z.re, -z.im))
+    and identical(z - x, Complex(z.re - x, z.im))
+    and identical(x * z, Complex(x * z.re, x * z.im))
+    and identical(z * x, Complex(z.re * x, z.im * x))
+    and identical(z / x, Complex(z.re / x, z.im / x))
+}
+
+// So the two sides of a cut never end up on the same side. That's only tested for `z / x`, since
+// the prover can't move a sign out of a quotient, and it isn't true of `x / z`.
+spec fn keeps_sides_apart<T: Float + Ordered>(x: T, z: Complex<T>) -> Bool {
+  identical(x + z.conj(), (x + z).conj())
+    and identical(z.conj() + x, (z + x).conj())
+    and identical(x - z.conj(), (x - z).conj())
+    and identical(z.conj() - x, (z - x).conj())
+    and identical(x * z.conj(), (x * z).conj())
+    and identical(z.conj() * x, (z * x).conj())
+}
+
+pub proof fn real_operands_keep_the_side(x: F64, z: Complex<F64>) {
+  claim works_by_part(x, z) and keeps_sides_apart(x, z)
+  claim identical(x / z, Complex(x, 0.0) / z)
+}
+
+pub proof fn real_operands_keep_the_side_in_f32(x: F32, z: Complex<F32>) {
+  claim works_by_part(x, z) and keeps_sides_apart(x, z)
+  claim identical(x / z, Complex<F32>(x, 0) / z)
+}
+
 // Calls everything that takes a float, apart from `roots`, whose list could outgrow memory.
 fn use_floats<T: Float + Ordered>(z: Complex<T>, w: Complex<T>, n: Int, degree: Degree) {
   _ = (z.is_zero(), z.is_finite(), z.is_infinite(), z.is_nan(), Complex<T>.nearest(z.to_f64()))
   _ = (z + w, z - w, -z, z * w, z / w, z.conj(), z.reciprocal())
+  _ = (w.re + z, z + w.re, w.re - z, z - w.re, w.re * z, z * w.re, w.re / z, z / w.re)
   _ = (z.abs(), z.arg(), z.to_polar(), Complex.from_polar(z.re, z.im))
   _ = (z.sqrt(), z.root(degree), z.powi(n), z.powf(w.re), z.pow(w), z.exp(), z.ln())
   _ = (z.sin(), z.cos(), z.tan(), z.sinh(), z.cosh(), z.tanh())
