@@ -5,6 +5,9 @@
   rule 5: `(-1 / z).sqrt()` is the same for 2 + 0i and 2 - 0i. Stet turns x into x + 0i before the
   package sees it, so a mend would also make (2 + 0i) / (1 + 0i) into 2 - 0i, across `asin`'s cut.
   We kept the usual formula's zeros. `x * z.reciprocal()` does keep the side.
+- **Does rule 2 cover each part of a power?** We took it to be about the number as a whole, as
+  README.md's accuracy is. So `powf` and `pow` can lose a part that's far smaller than the other:
+  (1e200 + 1e-200i)^1.5 has an imaginary part of 0, and not 1.5e-100.
 - **Is it one type or two?** Stet gives operators only to records of floats. So floats get
   `Complex`, with `+ - * /` and all of the functions, and every other numeric type gets
   `ComplexOver`, with named methods. One type for both would have cost floats their operators.

@@ -65,7 +65,9 @@ fn upper_powi(z: Complex, n: Int) -> Complex {
   count = u64(i128(n).abs())
   ComplexOver { re, im } = repeated_product(ComplexOver(z.re, z.im), count)
   plain = Complex(re, im)
-  if is_moderate(plain) and not plain.is_zero() {
+
+  // A tiny part of z may have underflowed on the way, which `plain` alone wouldn't show.
+  if is_moderate(z) and is_moderate(plain) and not plain.is_zero() {
     return if n > 0 { plain } else { plain.reciprocal() }
   }
 

@@ -33,6 +33,11 @@ test "a power only overflows or vanishes when it has to" {
   }
 }
 
+test "a whole power's smaller part doesn't vanish on the way" {
+  // The square's imaginary part underflows, though that of its reciprocal fits.
+  expect c((1.0).ldexp(-200), (1.0).ldexp(-900)).powi(-2) == c((1.0).ldexp(400), (-1.0).ldexp(-299))
+}
+
 test "principal values" {
   expect is_close(i.pow(i), c((-pi / 2).exp(), 0))
   expect is_close(c(-8, 0).powf(1.0 / 3), c(1, (3.0).sqrt()))

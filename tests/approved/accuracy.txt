@@ -19,7 +19,7 @@ atan 2d6fc39a844887b8
 asinh 4ea996f6fc422383
 acosh dbc5144293be7c13
 atanh 591187015b61f2b9
-powi 5b148fcd44831bfd
+powi 861a9600b522ec99
 powf 3310a081357fda62
 pow 3783afe8a83d51a9
 root 985894e0ac450824
