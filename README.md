@@ -112,6 +112,13 @@ The claims are in proved.stet, apart from the last.
   `roots`, whose list has to fit in memory.
 - `roots(n)` returns n numbers, and the first is `root(n)`.
 
+The prover can't see inside Stet's real functions. So the following are proved for F64, given the
+rules about those in parts/assumed.stet, which are only tested.
+
+- The square root of a finite number is finite. Its real part has no minus sign, and its imaginary
+  part has the sign of z's, even if that's a zero on the cut.
+- `arg` and the imaginary part of `ln` are from -π to π, and in z's quadrant, even on the cut.
+
 ## What's only tested
 
 - The accuracy above, and with it the principal values and the lack of needless overflow.

@@ -8,9 +8,12 @@ pub module
 
 part parts/any_number, parts/arithmetic, parts/polar, parts/roots, parts/exponential
 part parts/trigonometry, parts/inverses, parts/powers
+part proofs/square_root
 
 import big
 import math { pi }
+import ./parts/assumed
+import ./parts/lemmas
 import ./parts/real { has_minus_sign, infinity, ln_2, nan, times_keeping_zero }
 import ./parts/wide { Wide }
 

@@ -1,6 +1,9 @@
 // Laws about the package. This file is only here for its proofs, and users can't import it.
 import big
+import math { pi }
 import ./complex { Arithmetic, Complex, ComplexOver, Degree }
+import ./parts/assumed
+import ./parts/real { has_minus_sign }
 
 // A claim's own arithmetic is exact, so these say that a call which returns has lost nothing.
 pub proof fn integers_are_exact(z: ComplexOver<Int>, w: ComplexOver<Int>) {
@@ -155,6 +158,30 @@ pub proof fn conjugates_are_respected_in_f32(z: Complex<F32>, w: Complex<F32>, n
   require not z.im.is_nan()
 
   claim respects_conjugates(z, w, n)
+}
+
+// Those laws would still hold if a function took the wrong side on both sides. These say which side
+// it takes, and that it's the principal value's. Zeros count, since their sign is compared too.
+pub proof fn sqrt_is_principal(z: Complex) {
+  require assumed.hypot_is_bounded(), z.is_finite()
+
+  claim z.sqrt().is_finite()
+  claim not has_minus_sign(z.sqrt().re) and has_minus_sign(z.sqrt().im) == has_minus_sign(z.im)
+
+  // The part that can't be zero isn't, which on the cut is the one that shows the side.
+  claim if z.re > 0 { z.sqrt().re > 0 }
+  claim if z.re < 0 { z.sqrt().im != 0 }
+}
+
+pub proof fn angles_are_principal(z: Complex) {
+  require assumed.atan2_keeps_quadrants(), not z.re.is_nan(), not z.im.is_nan()
+
+  claim z.arg().abs() <= pi and has_minus_sign(z.arg()) == has_minus_sign(z.im)
+  claim if z.re < 0 { z.arg().abs() >= pi / 2 }
+  claim if z.re > 0 { z.arg().abs() <= pi / 2 }
+  claim z.ln().im.abs() <= pi and has_minus_sign(z.ln().im) == has_minus_sign(z.im)
+  claim if z.re < 0 { z.ln().im.abs() >= pi / 2 }
+  claim if z.re > 0 { z.ln().im.abs() <= pi / 2 }
 }
 
 // A real number has no imaginary zero that could cancel the sign of z's.

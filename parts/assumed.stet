@@ -1,0 +1,23 @@
+// What some of the proofs assume of Stet's real functions, which the prover can't see inside. Each
+// rule is an ordinary function, so that assumed.tests can try it on the real thing.
+import math { pi }
+import ./real { has_minus_sign }
+
+pub spec fn hypot_is_bounded() -> Bool {
+  every x: F64, y: F64 { is_bounded_hypot(x, y, x.hypot(y)) }
+}
+
+pub spec fn atan2_keeps_quadrants() -> Bool {
+  every y: F64, x: F64 { is_in_quadrant(y, x, y.atan2(x)) }
+}
+
+fn is_bounded_hypot(x: F64, y: F64, length: F64) -> Bool {
+  size = max(x.abs(), y.abs())
+  not x.is_finite() or not y.is_finite() or size <= length <= 2 * size
+}
+
+fn is_in_quadrant(y: F64, x: F64, angle: F64) -> Bool {
+  if x.is_nan() or y.is_nan() { return angle.is_nan() }
+  if has_minus_sign(angle) != has_minus_sign(y) { return false }
+  if has_minus_sign(x) { pi / 2 <= angle.abs() <= pi } else { angle.abs() <= pi / 2 }
+}

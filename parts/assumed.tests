@@ -1,0 +1,14 @@
+import ../tests/helpers { edges, samples }
+
+// If an assumption were false, the proofs that rest on it would say nothing.
+fn pairs(seed: u64) -> List<(F64, F64)> {
+  drawn = samples(seed, 2) + samples(seed, 60) + samples(seed, 1074)
+  edges.flat_map(x => edges.map(y => (x, y))) + drawn.map(z => (z.re, z.im))
+}
+
+test "the real functions do what the proofs assume" (seed: u64) {
+  for (x, y) in pairs(seed) {
+    expect is_bounded_hypot(x, y, x.hypot(y))
+    expect is_in_quadrant(y, x, y.atan2(x))
+  }
+}
