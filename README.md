@@ -117,6 +117,8 @@ rules about those in parts/assumed.stet, which are only tested.
 
 - The square root of a finite number is finite. Its real part has no minus sign, and its imaginary
   part has the sign of z's, even if that's a zero on the cut.
+- Squaring a square root gives each part back to within 1e-13 of the larger part, if that's from
+  1e-18 to 1e18 in size.
 - `arg` and the imaginary part of `ln` are from -π to π, and in z's quadrant, even on the cut.
 
 ## What's only tested

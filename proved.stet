@@ -173,6 +173,17 @@ pub proof fn sqrt_is_principal(z: Complex) {
   claim if z.re < 0 { z.sqrt().im != 0 }
 }
 
+pub proof fn squaring_undoes_sqrt(z: Complex) {
+  spec size = max(z.re.abs(), z.im.abs())
+  spec square = z.sqrt() * z.sqrt()
+
+  require assumed.hypot_is_bounded(), assumed.hypot_is_accurate(), 1e-18 <= size <= 1e18
+
+  claim (square.re - z.re).abs() <= 1e-13 * size and (square.im - z.im).abs() <= 1e-13 * size
+
+  complex.square_is_near(z)
+}
+
 pub proof fn angles_are_principal(z: Complex) {
   require assumed.atan2_keeps_quadrants(), not z.re.is_nan(), not z.im.is_nan()
 

@@ -7,6 +7,10 @@ pub spec fn hypot_is_bounded() -> Bool {
   every x: F64, y: F64 { is_bounded_hypot(x, y, x.hypot(y)) }
 }
 
+pub spec fn hypot_is_accurate() -> Bool {
+  every x: F64, y: F64 { is_accurate_hypot(x, y, x.hypot(y)) }
+}
+
 pub spec fn atan2_keeps_quadrants() -> Bool {
   every y: F64, x: F64 { is_in_quadrant(y, x, y.atan2(x)) }
 }
@@ -14,6 +18,11 @@ pub spec fn atan2_keeps_quadrants() -> Bool {
 fn is_bounded_hypot(x: F64, y: F64, length: F64) -> Bool {
   size = max(x.abs(), y.abs())
   not x.is_finite() or not y.is_finite() or size <= length <= 2 * size
+}
+
+fn is_accurate_hypot(x: F64, y: F64, length: F64) -> Bool {
+  not (1e-18 <= length <= 2e18)
+    or (length * length - (x * x + y * y)).abs() <= 1e-15 * (length * length)
 }
 
 fn is_in_quadrant(y: F64, x: F64, angle: F64) -> Bool {

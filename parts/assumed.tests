@@ -8,7 +8,7 @@ fn pairs(seed: u64) -> List<(F64, F64)> {
 
 test "the real functions do what the proofs assume" (seed: u64) {
   for (x, y) in pairs(seed) {
-    expect is_bounded_hypot(x, y, x.hypot(y))
+    expect is_bounded_hypot(x, y, x.hypot(y)) and is_accurate_hypot(x, y, x.hypot(y))
     expect is_in_quadrant(y, x, y.atan2(x))
   }
 }

@@ -67,3 +67,167 @@ proof fn scaled_sqrt_range(x: F64, y: F64, scale: F64, low: F64, high: F64) {
     scale,
   )
 }
+
+spec fn squares_to(root: Complex, z: Complex, tolerance: F64) -> Bool {
+  (root.re * root.re - root.im * root.im - z.re).abs() <= tolerance
+    and (root.re * root.im + root.im * root.re - z.im).abs() <= tolerance
+}
+
+internal proof fn square_is_near(z: Complex) {
+  spec size = max(z.re.abs(), z.im.abs())
+  spec square = z.sqrt() * z.sqrt()
+
+  require assumed.hypot_is_bounded(), assumed.hypot_is_accurate(), 1e-18 <= size <= 1e18
+
+  claim (square.re - z.re).abs() <= 1e-13 * size and (square.im - z.im).abs() <= 1e-13 * size
+
+  spec upper = Complex(z.re, z.im.abs())
+  spec root = upper_sqrt(upper)
+  sqrt_parts_are_accurate(z.re.abs(), z.im.abs())
+  prove squares_to(root, upper, 9.5e-14 * size)
+  prove identical(z.sqrt(), if has_minus_sign(z.im) { root.conj() } else { root })
+  prove identical(z, if has_minus_sign(z.im) { upper.conj() } else { upper })
+  mirrored_square(root, upper, size)
+  plain_square(z.sqrt(), z, 1e-13 * size)
+}
+
+proof fn mirrored_square(root: Complex, z: Complex, size: F64) {
+  require squares_to(root, z, 9.5e-14 * size), 0 <= z.im <= size, 1e-18 <= size <= 1e18
+
+  claim squares_to(root, z, 1e-13 * size) and squares_to(root.conj(), z.conj(), 1e-13 * size)
+
+  spec (a, b) = (root.re, root.im)
+  prove 9.5e-14 * size <= 1e-13 * size
+  prove identical((-b) * (-b), b * b)
+  prove identical(a * (-b), -(a * b)) and identical((-b) * a, -(a * b)) and identical(b * a, a * b)
+  mirrored_sum(a * b, z.im, size)
+}
+
+proof fn mirrored_sum(half: F64, y: F64, size: F64) {
+  require (half + half - y).abs() <= 9.5e-14 * size, 0 <= y <= size, 1e-18 <= size <= 1e18
+
+  claim (-half + -half - -y).abs() <= 1e-13 * size
+
+  prove (half + half - y).abs() <= 1e6
+  prove half.is_finite()
+
+  if half > 1e19 { lemmas.sum_grows(1e19, 1e19, half, half) }
+  if half < -1e19 { lemmas.sum_grows(half, half, -1e19, -1e19) }
+  prove -1e19 <= half <= 1e19
+  prove half.abs() <= size
+}
+
+proof fn plain_square(root: Complex, z: Complex, tolerance: F64) {
+  spec square = root * root
+
+  require squares_to(root, z, tolerance), tolerance <= 1e6, z.is_finite()
+
+  claim (square.re - z.re).abs() <= tolerance and (square.im - z.im).abs() <= tolerance
+
+  prove (root.re * root.re - root.im * root.im).is_finite()
+  prove (root.re * root.im + root.im * root.re).is_finite()
+}
+
+proof fn sqrt_parts_are_accurate(x: F64, y: F64) {
+  spec larger = larger_part_of_sqrt(x, y)
+  spec smaller = y / (2 * larger)
+  spec size = max(x, y)
+  spec applies = assumed.hypot_is_bounded()
+    and assumed.hypot_is_accurate()
+    and x >= 0
+    and y >= 0
+    and 1e-18 <= size <= 1e18
+
+  claim if applies {
+    squares_to(Complex(larger, smaller), Complex(x, y), 9.5e-14 * size)
+      and squares_to(Complex(smaller, larger), Complex(-x, y), 9.5e-14 * size)
+  }
+
+  if not applies { return }
+  spec length = x.hypot(y)
+  prove size <= length <= 2 * size
+  prove (length * length - (x * x + y * y)).abs() <= 1e-15 * (length * length)
+  prove identical(larger, scaled_sqrt(x, y, 1))
+  unscaled(x, y)
+  half_angle_formula(x, y, length, larger, smaller, 9.5e-14 * size)
+}
+
+proof fn unscaled(x: F64, y: F64) {
+  claim identical(scaled_sqrt(x, y, 1), ((x + x.hypot(y)) / 2).sqrt())
+
+  one_changes_nothing(x)
+  one_changes_nothing(y)
+  one_changes_nothing(((x + x.hypot(y)) / 2).sqrt())
+}
+
+proof fn one_changes_nothing(x: F64) { claim identical(x * 1, x) and identical(x / 1, x) }
+
+// The prover can't cancel a factor from both sides of an error bound. So this divides everything by
+// the length or its root, and argues about numbers near 1.
+proof fn half_angle_formula(
+  x: F64,
+  y: F64,
+  length: F64,
+  larger: F64,
+  smaller: F64,
+  tolerance: F64,
+) {
+  require tolerance >= 4.5e-14 * length, 0 <= x <= length, 0 <= y <= length, 1e-18 <= length <= 2e18
+  require (length * length - (x * x + y * y)).abs() <= 1e-15 * (length * length)
+  require larger == ((x + length) / 2).sqrt(), smaller == y / (2 * larger)
+
+  claim squares_to(Complex(larger, smaller), Complex(x, y), tolerance)
+  claim squares_to(Complex(smaller, larger), Complex(-x, y), tolerance)
+
+  spec (cos, sin) = (x / length, y / length)
+  spec (half_cos, half_sin) = (larger / length.sqrt(), smaller / length.sqrt())
+  prove 0 <= cos <= 1 and 0 <= sin <= 1
+  prove (cos * cos + sin * sin - 1).abs() <= 4e-15
+  prove (2 * half_cos * half_cos - (cos + 1)).abs() <= 4e-15
+  prove (2 * half_cos * half_sin - sin).abs() <= 4e-15
+  prove 0 <= half_cos <= 1e20 and 0 <= half_sin <= 1e40
+  half_angle_on_circle(cos, sin, half_cos, half_sin)
+  prove 0 <= larger <= 1e10
+  prove 0 <= smaller <= 1e10
+  square_of_ratio(larger, length)
+  square_of_ratio(smaller, length)
+  times_length(larger * larger, smaller * smaller, x, length)
+  prove (larger * smaller + smaller * larger - y).abs() <= 4e-14 * length
+  prove 4e-14 * length <= tolerance
+  prove smaller * smaller - larger * larger - (-x) == smaller * smaller - larger * larger + x
+}
+
+proof fn half_angle_on_circle(cos: F64, sin: F64, half_cos: F64, half_sin: F64) {
+  require 0 <= cos <= 1, 0 <= sin <= 1, 0 <= half_cos <= 1e20, 0 <= half_sin <= 1e40
+  require (cos * cos + sin * sin - 1).abs() <= 4e-15
+  require (2 * half_cos * half_cos - (cos + 1)).abs() <= 4e-15
+  require (2 * half_cos * half_sin - sin).abs() <= 4e-15
+
+  claim half_cos <= 1.1 and half_sin <= 1
+  claim (half_cos * half_cos - half_sin * half_sin - cos).abs() <= 2.4e-14
+
+  prove 0.7 <= half_cos <= 1.1
+  prove half_sin <= 1
+
+  spec (a, b) = (2 * half_cos * half_cos, 2 * half_sin * half_sin)
+  prove (a * b - sin * sin).abs() <= 1.2e-14
+  prove ((cos + 1) * b - (1 - cos * cos)).abs() <= 2.8e-14
+  prove (b - (1 - cos)).abs() <= 3.5e-14
+}
+
+proof fn square_of_ratio(part: F64, length: F64) {
+  spec ratio = part / length.sqrt()
+
+  require 0 <= part <= 1e10, 1e-18 <= length <= 2e18, ratio <= 1.1
+
+  claim (ratio * ratio - part * part / length).abs() <= 2e-15
+}
+
+proof fn times_length(a: F64, b: F64, x: F64, length: F64) {
+  require 0 <= a <= 1e21, 0 <= b <= 1e21, 0 <= x <= length, 1e-18 <= length <= 2e18
+  require a / length <= 1.3,
+    b / length <= 1.3,
+    (a / length - b / length - x / length).abs() <= 3e-14
+
+  claim (a - b - x).abs() <= 4e-14 * length and (b - a + x).abs() <= 4e-14 * length
+}
