@@ -120,6 +120,8 @@ rules about those in parts/assumed.stet, which are only tested.
 - Squaring a square root gives each part back to within 1e-13 of the larger part, if that's from
   1e-18 to 1e18 in size.
 - `arg` and the imaginary part of `ln` are from -π to π, and in z's quadrant, even on the cut.
+- For a finite number, each of the six inverse functions is in the range that the table of cuts
+  gives, and the part that jumps across its cut has the sign of the side that z is on.
 
 ## What's only tested
 

@@ -195,6 +195,32 @@ pub proof fn angles_are_principal(z: Complex) {
   claim if z.re > 0 { z.ln().im.abs() <= pi / 2 }
 }
 
+// These have their cuts on the real axis, where it's the imaginary part that jumps.
+pub proof fn inverses_are_principal_by_real_cuts(z: Complex) {
+  spec is_below = has_minus_sign(z.im)
+
+  require assumed.signs_are_sound(), z.is_finite()
+
+  claim z.asin().re.abs() <= pi / 2 and has_sign(z.asin().im, is_below)
+  claim 0 <= z.acos().re <= pi and has_sign(z.acos().im, not is_below)
+  claim z.acosh().re >= 0 and z.acosh().im.abs() <= pi and has_sign(z.acosh().im, is_below)
+  claim z.atanh().im.abs() <= pi / 2 and has_sign(z.atanh().im, is_below)
+}
+
+// These have theirs on the imaginary axis, where it's the real part.
+pub proof fn inverses_are_principal_by_imaginary_cuts(z: Complex) {
+  spec is_left = has_minus_sign(z.re)
+
+  require assumed.signs_are_sound(), z.is_finite()
+
+  claim z.asinh().im.abs() <= pi / 2 and has_sign(z.asinh().re, is_left)
+  claim z.atan().re.abs() <= pi / 2 and has_sign(z.atan().re, is_left)
+}
+
+spec fn has_sign(x: F64, is_minus: Bool) -> Bool {
+  not x.is_nan() and has_minus_sign(x) == is_minus
+}
+
 // A real number has no imaginary zero that could cancel the sign of z's.
 spec fn works_by_part<T: Float + Ordered>(x: T, z: Complex<T>) -> Bool {
   identical(x + z, Complex(x + z.re, z.im))

@@ -15,6 +15,16 @@ pub spec fn atan2_keeps_quadrants() -> Bool {
   every y: F64, x: F64 { is_in_quadrant(y, x, y.atan2(x)) }
 }
 
+pub spec fn inverses_keep_signs() -> Bool {
+  (every x: F64 { has_sign_of(x, x.asinh()) })
+    and (every x: F64 { is_principal_atan(x, x.atan()) })
+    and (every x: F64 { is_positive_above_one(x, x.ln()) })
+}
+
+pub spec fn signs_are_sound() -> Bool {
+  hypot_is_bounded() and atan2_keeps_quadrants() and inverses_keep_signs()
+}
+
 fn is_bounded_hypot(x: F64, y: F64, length: F64) -> Bool {
   size = max(x.abs(), y.abs())
   not x.is_finite() or not y.is_finite() or size <= length <= 2 * size
@@ -30,3 +40,13 @@ fn is_in_quadrant(y: F64, x: F64, angle: F64) -> Bool {
   if has_minus_sign(angle) != has_minus_sign(y) { return false }
   if has_minus_sign(x) { pi / 2 <= angle.abs() <= pi } else { angle.abs() <= pi / 2 }
 }
+
+fn has_sign_of(x: F64, value: F64) -> Bool {
+  x.is_nan() or (not value.is_nan() and has_minus_sign(value) == has_minus_sign(x))
+}
+
+fn is_principal_atan(x: F64, angle: F64) -> Bool {
+  x.is_nan() or (has_sign_of(x, angle) and angle.abs() <= pi / 2)
+}
+
+fn is_positive_above_one(x: F64, logarithm: F64) -> Bool { not (x > 1) or logarithm > 0 }

@@ -10,5 +10,7 @@ test "the real functions do what the proofs assume" (seed: u64) {
   for (x, y) in pairs(seed) {
     expect is_bounded_hypot(x, y, x.hypot(y)) and is_accurate_hypot(x, y, x.hypot(y))
     expect is_in_quadrant(y, x, y.atan2(x))
+    expect has_sign_of(x, x.asinh()) and is_principal_atan(x, x.atan())
+    expect is_positive_above_one(x, x.ln())
   }
 }

@@ -30,6 +30,10 @@ pub fn Complex.acosh(self) -> Complex<T> { @by_symmetry(z => swapped(upper_acos(
 pub fn Complex.atanh(self) -> Complex<T> { @by_symmetry(upper_atanh) }
 
 fn upper_asin(z: Complex) -> Complex {
+  claim if is_covered(z) { result.re.abs() <= pi / 2 and is_plus(result.im) }
+
+  proof far_logarithm_is_plus(z)
+  proof kahan_roots_are_in_quadrants(z)
   if z.re == 0 { return Complex(z.re, z.im.asinh()) }
   if is_far(z) { return Complex(z.re.atan2(z.im), ln_abs(z) + ln_2) }
 
@@ -38,6 +42,10 @@ fn upper_asin(z: Complex) -> Complex {
 }
 
 fn upper_acos(z: Complex) -> Complex {
+  claim if is_covered(z) { is_up_to(result.re, pi) and is_plus(-result.im) }
+
+  proof far_logarithm_is_plus(z)
+  proof kahan_roots_are_in_quadrants(z)
   if z.re == 0 { return Complex(pi / 2, -z.im.asinh()) }
   if is_far(z) { return Complex(z.arg(), -(ln_abs(z) + ln_2)) }
 
@@ -51,6 +59,8 @@ fn asin_height(below: Complex, above: Complex) -> F64 {
 }
 
 fn upper_atanh(z: Complex) -> Complex {
+  claim if is_covered(z) { is_up_to(result.im, pi / 2) }
+
   if z.re == 0 { return Complex(z.re, z.im.atan()) }
   if z.is_nan() { return undefined }
   if is_far(z) {
@@ -68,7 +78,18 @@ fn upper_atanh(z: Complex) -> Complex {
 
   // Negating would make -0.0 at the pole, where the angle should be 0.
   inside = 0 - real.squares_minus_one(x, y)
+  proof atanh_angle_is_principal(x, y)
   Complex(re.copysign(z.re), (2 * y).atan2(inside) / 2)
 }
 
 fn is_far(z: Complex) -> Bool { z.re.abs() > far or z.im.abs() > far }
+
+// Whether x is 0.0 or more, and not -0.0.
+spec fn is_plus(x: F64) -> Bool { x >= 0 and not has_minus_sign(x) }
+
+spec fn is_up_to(x: F64, limit: F64) -> Bool { is_plus(x) and x <= limit }
+
+// Whether the claims above apply to z.
+spec fn is_covered(z: Complex) -> Bool {
+  assumed.signs_are_sound() and z.is_finite() and is_plus(z.im)
+}
