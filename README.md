@@ -119,6 +119,10 @@ rules about those in parts/assumed.stet, which are only tested.
   part has the sign of z's, even if that's a zero on the cut.
 - Squaring a square root gives each part back to within 1e-13 of the larger part, if that's from
   1e-18 to 1e18 in size.
+- Over that same range, going to polar form and back gives each part to within 4e-15 of the larger.
+  That assumes that the real `sin` and `cos` undo `atan2`, which is most of the work.
+- The magnitude of a finite number is from one to two times its larger part. So it never vanishes,
+  and can't overflow below half of the largest float. That comes straight from the real `hypot`.
 - `arg` and the imaginary part of `ln` are from -π to π, and in z's quadrant, even on the cut.
 - For a finite number, each of the six inverse functions is in the range that the table of cuts
   gives, and the part that jumps across its cut has the sign of the side that z is on.

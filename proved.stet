@@ -3,7 +3,7 @@ import big
 import math { pi }
 import ./complex { Arithmetic, Complex, ComplexOver, Degree }
 import ./parts/assumed
-import ./parts/real { has_minus_sign }
+import ./parts/real { has_minus_sign, times_keeping_zero }
 
 // A claim's own arithmetic is exact, so these say that a call which returns has lost nothing.
 pub proof fn integers_are_exact(z: ComplexOver<Int>, w: ComplexOver<Int>) {
@@ -182,6 +182,47 @@ pub proof fn squaring_undoes_sqrt(z: Complex) {
   claim (square.re - z.re).abs() <= 1e-13 * size and (square.im - z.im).abs() <= 1e-13 * size
 
   complex.square_is_near(z)
+}
+
+// So a magnitude is never zero unless z is, and it's finite up to half of the largest float.
+pub proof fn magnitude_is_near_the_larger_part(z: Complex) {
+  spec size = max(z.re.abs(), z.im.abs())
+
+  require assumed.hypot_is_bounded(), z.is_finite()
+
+  claim size <= z.abs() <= 2 * size
+}
+
+pub proof fn polar_form_converts_back(z: Complex) {
+  spec size = max(z.re.abs(), z.im.abs())
+  spec (magnitude, angle) = (z.to_polar().0, z.to_polar().1)
+  spec back = Complex.from_polar(magnitude, angle)
+
+  require assumed.hypot_is_bounded(), assumed.sin_and_cos_undo_atan2(), 1e-18 <= size <= 1e18
+
+  claim (back.re - z.re).abs() <= 4e-15 * size and (back.im - z.im).abs() <= 4e-15 * size
+
+  spec (cos, sin) = (angle.cos_full_range(), angle.sin_full_range())
+  prove size <= magnitude <= 2 * size
+  prove (cos - z.re / magnitude).abs() <= 1e-15 and (sin - z.im / magnitude).abs() <= 1e-15
+  stretches_back(cos, z.re, magnitude, size)
+  stretches_back(sin, z.im, magnitude, size)
+  prove identical(
+    back,
+    Complex(times_keeping_zero(cos, magnitude), times_keeping_zero(sin, magnitude)),
+  )
+}
+
+proof fn stretches_back(unit: F64, part: F64, magnitude: F64, size: F64) {
+  require part.abs() <= size, 1e-18 <= size <= 1e18, size <= magnitude <= 2 * size
+  require (unit - part / magnitude).abs() <= 1e-15
+
+  claim unit.is_finite() and (times_keeping_zero(unit, magnitude) - part).abs() <= 4e-15 * size
+
+  prove unit.is_finite()
+  prove unit.abs() <= 2
+  prove (unit * magnitude - part).abs() <= 3.5e-15 * size
+  prove times_keeping_zero(unit, magnitude) == unit * magnitude
 }
 
 pub proof fn angles_are_principal(z: Complex) {

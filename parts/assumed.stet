@@ -21,6 +21,12 @@ pub spec fn inverses_keep_signs() -> Bool {
     and (every x: F64 { is_positive_above_one(x, x.ln()) })
 }
 
+pub spec fn sin_and_cos_undo_atan2() -> Bool {
+  every x: F64, y: F64 {
+    is_direction_of(x, y, x.hypot(y), y.atan2(x).cos_full_range(), y.atan2(x).sin_full_range())
+  }
+}
+
 pub spec fn signs_are_sound() -> Bool {
   hypot_is_bounded() and atan2_keeps_quadrants() and inverses_keep_signs()
 }
@@ -50,3 +56,8 @@ fn is_principal_atan(x: F64, angle: F64) -> Bool {
 }
 
 fn is_positive_above_one(x: F64, logarithm: F64) -> Bool { not (x > 1) or logarithm > 0 }
+
+fn is_direction_of(x: F64, y: F64, length: F64, cos: F64, sin: F64) -> Bool {
+  not (1e-18 <= length <= 2e18)
+    or ((cos - x / length).abs() <= 1e-15 and (sin - y / length).abs() <= 1e-15)
+}

@@ -12,5 +12,8 @@ test "the real functions do what the proofs assume" (seed: u64) {
     expect is_in_quadrant(y, x, y.atan2(x))
     expect has_sign_of(x, x.asinh()) and is_principal_atan(x, x.atan())
     expect is_positive_above_one(x, x.ln())
+
+    angle = y.atan2(x)
+    expect is_direction_of(x, y, x.hypot(y), angle.cos_full_range(), angle.sin_full_range())
   }
 }
