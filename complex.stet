@@ -8,7 +8,7 @@ pub module
 
 part parts/any_number, parts/arithmetic, parts/polar, parts/roots, parts/exponential
 part parts/trigonometry, parts/inverses, parts/powers
-part proofs/square_root, proofs/cuts
+part proofs/square_root, proofs/cuts, proofs/overflow
 
 import big
 import math { pi }

@@ -262,6 +262,41 @@ spec fn has_sign(x: F64, is_minus: Bool) -> Bool {
   not x.is_nan() and has_minus_sign(x) == is_minus
 }
 
+// Every float's exponent is in this range.
+pub type Exponent = Int where -1100 <= it <= 1100
+
+// Whether each part of z is under 2^exponent in size. `frexp` gives the least such exponent.
+spec fn is_under(z: Complex, exponent: Int) -> Bool {
+  (z.re == 0 or z.re.frexp().1 <= exponent) and (z.im == 0 or z.im.frexp().1 <= exponent)
+}
+
+// The largest float is just under 2^1024, so these leave out only the last few powers of 2.
+pub proof fn products_do_not_overflow(
+  z: Complex,
+  w: Complex,
+  z_exponent: Exponent,
+  w_exponent: Exponent,
+) {
+  require assumed.ldexp_scales(), z.is_finite(), w.is_finite()
+
+  claim not (z * w).re.is_nan() and not (z * w).im.is_nan()
+  claim if is_under(z, z_exponent) and is_under(w, w_exponent) and z_exponent + w_exponent <= 1022 {
+    (z * w).is_finite()
+  }
+
+  complex.product_fits(z, w, F64(z_exponent), F64(w_exponent))
+  exponents_as_floats(z_exponent, w_exponent)
+  exponents_as_floats(z.re.frexp().1, z_exponent)
+  exponents_as_floats(z.im.frexp().1, z_exponent)
+  exponents_as_floats(w.re.frexp().1, w_exponent)
+  exponents_as_floats(w.im.frexp().1, w_exponent)
+}
+
+proof fn exponents_as_floats(a: Exponent, b: Exponent) {
+  claim if a <= b { F64(a) <= F64(b) }
+  claim if a + b <= 1022 { F64(a) + F64(b) <= 1022.1 }
+}
+
 // A real number has no imaginary zero that could cancel the sign of z's.
 spec fn works_by_part<T: Float + Ordered>(x: T, z: Complex<T>) -> Bool {
   identical(x + z, Complex(x + z.re, z.im))

@@ -27,6 +27,10 @@ pub spec fn sin_and_cos_undo_atan2() -> Bool {
   }
 }
 
+pub spec fn ldexp_scales() -> Bool {
+  every x: F64, n: Int { is_scaled(x, n, x.ldexp(n)) }
+}
+
 pub spec fn signs_are_sound() -> Bool {
   hypot_is_bounded() and atan2_keeps_quadrants() and inverses_keep_signs()
 }
@@ -60,4 +64,14 @@ fn is_positive_above_one(x: F64, logarithm: F64) -> Bool { not (x > 1) or logari
 fn is_direction_of(x: F64, y: F64, length: F64, cos: F64, sin: F64) -> Bool {
   not (1e-18 <= length <= 2e18)
     or ((cos - x / length).abs() <= 1e-15 and (sin - y / length).abs() <= 1e-15)
+}
+
+fn is_scaled(x: F64, n: Int, scaled: F64) -> Bool {
+  if not (x.abs() < 1) { return true }
+  if x == 0 or n == 0 { return scaled == x }
+  if n < 0 {
+    return scaled.abs() <= x.abs() and not (x > 0 and scaled < 0)
+  }
+
+  if n <= 1024 { scaled.is_finite() } else { not scaled.is_nan() }
 }

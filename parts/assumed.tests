@@ -17,3 +17,10 @@ test "the real functions do what the proofs assume" (seed: u64) {
     expect is_direction_of(x, y, x.hypot(y), angle.cos_full_range(), angle.sin_full_range())
   }
 }
+
+test "ldexp does what the proofs assume" (seed: u64) {
+  drawn = samples(seed, 0).first_items(4).map(z => z.re)
+  for x in edges + drawn + [(1.0).nextafter(0), (-1.0).nextafter(0)] {
+    for n in -1100..=1100 { expect is_scaled(x, n, x.ldexp(n)) }
+  }
+}

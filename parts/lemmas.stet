@@ -44,3 +44,22 @@ pub proof fn quotient_range(x: F64, low: F64, high: F64, divisor: F64) {
 
   claim low / divisor <= x / divisor <= high / divisor
 }
+
+// Each of these limits the size of a result by the sizes of its operands, whatever their signs.
+
+pub proof fn product_size(x: F64, y: F64, x_size: F64, y_size: F64) {
+  require x.abs() <= x_size, y.abs() <= y_size, x_size.is_finite(), y_size.is_finite()
+
+  claim (x * y).abs() <= x_size * y_size
+
+  prove (-x_size) * y == -(x_size * y)
+  prove x_size * (-y_size) == -(x_size * y_size)
+
+  if y >= 0 {
+    prove -x_size * y <= x * y <= x_size * y
+    prove x_size * y <= x_size * y_size
+  } else {
+    prove x_size * y <= x * y <= -x_size * y
+    prove x_size * y >= x_size * -y_size
+  }
+}

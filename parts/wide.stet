@@ -1,6 +1,11 @@
 // Floats whose exponent has no limit. A formula that's worked out in these rounds just as it does
 // in F64s, but none of its steps can overflow or underflow.
+
+part wide_range
+
 import ../complex { Arithmetic }
+import ./assumed
+import ./lemmas
 
 // The finite number fraction * 2^exponent, where the fraction is zero or has a magnitude from 0.5
 // to 1. The exponent is a whole number, and is a float because a large power would overflow an Int.
