@@ -117,6 +117,7 @@ rules about those in parts/assumed.stet, which are only tested.
 
 - A product of finite numbers never has a NaN part, and it's finite if its true magnitude is under
   2^1020, which is a sixteenth of the largest float.
+- The same goes for a finite number over a finite one that isn't zero, up to 2^1017.
 - The square root of a finite number is finite. Its real part has no minus sign, and its imaginary
   part has the sign of z's, even if that's a zero on the cut.
 - Squaring a square root gives each part back to within 1e-13 of the larger part, if that's from

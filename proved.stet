@@ -292,9 +292,35 @@ pub proof fn products_do_not_overflow(
   exponents_as_floats(w.im.frexp().1, w_exponent)
 }
 
+// Whether a part of z is at least half of 2^exponent in size.
+spec fn reaches(z: Complex, exponent: Int) -> Bool {
+  (z.re != 0 and z.re.frexp().1 >= exponent) or (z.im != 0 and z.im.frexp().1 >= exponent)
+}
+
+pub proof fn quotients_do_not_overflow(
+  z: Complex,
+  w: Complex,
+  z_exponent: Exponent,
+  w_exponent: Exponent,
+) {
+  require assumed.ldexp_scales(), z.is_finite(), w.is_finite()
+  require is_under(z, z_exponent), reaches(w, w_exponent)
+
+  claim not (z / w).re.is_nan() and not (z / w).im.is_nan()
+  claim if z_exponent - w_exponent <= 1019 { (z / w).is_finite() }
+
+  exponents_as_floats(z_exponent, w_exponent)
+  exponents_as_floats(z.re.frexp().1, z_exponent)
+  exponents_as_floats(z.im.frexp().1, z_exponent)
+  exponents_as_floats(w_exponent, w.re.frexp().1)
+  exponents_as_floats(w_exponent, w.im.frexp().1)
+  complex.quotient_fits(z, w, F64(z_exponent), F64(w_exponent))
+}
+
 proof fn exponents_as_floats(a: Exponent, b: Exponent) {
   claim if a <= b { F64(a) <= F64(b) }
   claim if a + b <= 1022 { F64(a) + F64(b) <= 1022.1 }
+  claim if a - b <= 1019 { F64(a) - F64(b) <= 1019.1 }
 }
 
 // A real number has no imaginary zero that could cancel the sign of z's.

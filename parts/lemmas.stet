@@ -63,3 +63,39 @@ pub proof fn product_size(x: F64, y: F64, x_size: F64, y_size: F64) {
     prove x_size * y >= x_size * -y_size
   }
 }
+
+// The last of these is always true, but the prover only sees that for a constant.
+pub spec fn can_double(size: F64) -> Bool {
+  size.is_finite() and (size + size).is_finite() and -size + -size == -(size + size)
+}
+
+pub proof fn sum_size(x: F64, y: F64, size: F64) {
+  require x.abs() <= size, y.abs() <= size, can_double(size)
+
+  claim (x + y).abs() <= size + size and (x - y).abs() <= size + size
+
+  sum_grows(x, y, size, size)
+  sum_grows(-size, -size, x, y)
+  sum_grows(x, -y, size, size)
+  sum_grows(-size, -size, x, -y)
+  prove identical(x - y, x + -y)
+}
+
+pub proof fn quotient_size(x: F64, y: F64, x_size: F64, least: F64) {
+  require x.abs() <= x_size, 0 < least <= y, x_size.is_finite(), y.is_finite()
+
+  claim (x / y).abs() <= x_size / least
+
+  prove (x / y).abs() == x.abs() / y
+
+  quotient_grows(x.abs(), y, x_size, least)
+}
+
+pub proof fn square_range(x: F64, low: F64) {
+  require 0 <= low <= x.abs(), x.is_finite()
+
+  claim low * low <= x * x
+
+  product_grows(low, low, x.abs(), x.abs())
+  prove identical(x * x, (-x) * (-x))
+}

@@ -18,6 +18,16 @@ pub spec fn Wide.is_under(self, limit: F64) -> Bool { @fraction == 0 or @exponen
 // Whether the magnitude is at least half of 2^limit.
 pub spec fn Wide.reaches(self, limit: F64) -> Bool { @fraction != 0 and @exponent >= limit }
 
+pub spec fn larger_exponent(x: Wide, y: Wide) -> F64 {
+  if x.is_zero() {
+    y.exponent
+  } else if y.is_zero() {
+    x.exponent
+  } else {
+    max(x.exponent, y.exponent)
+  }
+}
+
 pub proof fn new_range(x: F64) {
   spec exponent = F64(x.frexp().1)
 
@@ -66,14 +76,7 @@ pub proof fn sum_range(x: Wide, y: Wide, limit: F64) {
     x.add(y).reaches(limit - 0.01)
   }
 
-  spec exponent = if x.is_zero() {
-    y.exponent
-  } else if y.is_zero() {
-    x.exponent
-  } else {
-    max(x.exponent, y.exponent)
-  }
-
+  spec exponent = larger_exponent(x, y)
   spec left = shifted(x.fraction, x.exponent - exponent)
   spec right = shifted(y.fraction, y.exponent - exponent)
   aligned_range(x, exponent)
