@@ -108,8 +108,9 @@ The claims are in proved.stet, apart from the last.
   functions and their inverses, in F64 and F32. For `pow`, the exponent is conjugated too.
 - `x + z`, `x - z`, `x * z`, the same with z first, and `z / x` work on each part alone, down to the
   sign of zero, for a real x.
-- No float makes an operator or a mathematical function panic or loop forever. That leaves out
-  `roots`, whose list has to fit in memory.
+- No float makes an operator or a mathematical function panic or loop forever. For `roots`, that's
+  proved up to a degree of a million, and its list has to fit in memory.
+- In F32, `*`, `/`, `abs` and `arg` give the F64 result, rounded.
 - `roots(n)` returns n numbers, and the first is `root(n)`.
 
 The prover can't see inside Stet's real functions. So the following are proved for F64, given the

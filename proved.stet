@@ -379,3 +379,20 @@ pub fn use_f32s(z: Complex<F32>, w: Complex<F32>, n: Int, degree: Degree) {
 
   use_floats(z, w, n, degree)
 }
+
+// This covers `roots` too, for a list that's sure to be short enough.
+pub fn use_roots(z: Complex<F64>, narrow: Complex<F32>, degree: Degree) {
+  require degree <= 1_000_000
+
+  claim never panics
+  claim terminates
+
+  _ = (z.roots(degree), narrow.roots(degree))
+}
+
+// So what's proved of a product or a quotient in F64 is true in F32, up to that last rounding.
+pub proof fn f32s_are_rounded_once(z: Complex<F32>, w: Complex<F32>) {
+  claim identical(z * w, Complex<F32>.nearest(z.to_f64() * w.to_f64()))
+  claim identical(z / w, Complex<F32>.nearest(z.to_f64() / w.to_f64()))
+  claim identical(z.abs(), F32(z.to_f64().abs())) and identical(z.arg(), F32(z.to_f64().arg()))
+}
