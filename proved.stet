@@ -286,10 +286,6 @@ pub proof fn products_do_not_overflow(
 
   complex.product_fits(z, w, F64(z_exponent), F64(w_exponent))
   exponents_as_floats(z_exponent, w_exponent)
-  exponents_as_floats(z.re.frexp().1, z_exponent)
-  exponents_as_floats(z.im.frexp().1, z_exponent)
-  exponents_as_floats(w.re.frexp().1, w_exponent)
-  exponents_as_floats(w.im.frexp().1, w_exponent)
 }
 
 // Whether a part of z is at least half of 2^exponent in size.
@@ -310,10 +306,6 @@ pub proof fn quotients_do_not_overflow(
   claim if z_exponent - w_exponent <= 1019 { (z / w).is_finite() }
 
   exponents_as_floats(z_exponent, w_exponent)
-  exponents_as_floats(z.re.frexp().1, z_exponent)
-  exponents_as_floats(z.im.frexp().1, z_exponent)
-  exponents_as_floats(w_exponent, w.re.frexp().1)
-  exponents_as_floats(w_exponent, w.im.frexp().1)
   complex.quotient_fits(z, w, F64(z_exponent), F64(w_exponent))
 }
 

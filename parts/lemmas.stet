@@ -74,7 +74,6 @@ pub proof fn sum_size(x: F64, y: F64, size: F64) {
 
   claim (x + y).abs() <= size + size and (x - y).abs() <= size + size
 
-  sum_grows(x, y, size, size)
   sum_grows(-size, -size, x, y)
   sum_grows(x, -y, size, size)
   sum_grows(-size, -size, x, -y)
@@ -85,8 +84,6 @@ pub proof fn quotient_size(x: F64, y: F64, x_size: F64, least: F64) {
   require x.abs() <= x_size, 0 < least <= y, x_size.is_finite(), y.is_finite()
 
   claim (x / y).abs() <= x_size / least
-
-  prove (x / y).abs() == x.abs() / y
 
   quotient_grows(x.abs(), y, x_size, least)
 }

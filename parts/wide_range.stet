@@ -37,8 +37,6 @@ pub proof fn new_range(x: F64) {
   claim x == 0 or Wide(x).reaches(exponent)
 
   prove x == 0 or 0.5 <= x.frexp().0.abs() < 1
-  prove if x == 0 { x.frexp().0 == 0 }
-  prove -1100.5 <= exponent <= 1100.5
 }
 
 pub proof fn negation_range(x: Wide, range: F64, limit: F64) {

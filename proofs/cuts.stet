@@ -36,6 +36,8 @@ proof fn kahan_roots_are_in_quadrants(z: Complex) {
   if not is_covered(z) or is_far(z) { return }
   prove (1 - z).is_finite() and (1 + z).is_finite()
   prove below.is_finite() and is_plus(below.re) and is_plus(-below.im)
+
+  // 1 + z is on z's side of the real axis, where 1 - z was on the other.
   prove above.is_finite() and is_plus(above.re) and is_plus(above.im)
   products_are_plus(below, above)
   prove is_up_to(below.re.atan2(above.re), pi / 2)
@@ -68,7 +70,4 @@ proof fn scaling_an_angle(angle: F64) {
   require is_up_to(angle, pi)
 
   claim is_up_to(angle / 2, pi / 2) and if angle <= pi / 2 { is_up_to(2 * angle, pi) }
-
-  lemmas.quotient_range(angle, 0, pi, 2)
-  if angle <= pi / 2 { lemmas.product_grows(2, angle, 2, pi / 2) }
 }

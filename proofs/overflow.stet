@@ -74,7 +74,6 @@ proof fn wide_product_range(
   wide.product_range(z.im, w.im, z_limit, w_limit)
   wide.product_range(z.re, w.im, z_limit, w_limit)
   wide.product_range(z.im, w.re, z_limit, w_limit)
-  wide.negation_range(z.im.mul(w.im), 2300, limit)
   wide.sum_range(z.re.mul(w.re), z.im.mul(w.im).neg(), limit)
   wide.sum_range(z.re.mul(w.im), z.im.mul(w.re), limit)
   prove limit + 2.01 <= z_limit + w_limit + 2.1
@@ -92,13 +91,11 @@ internal proof fn quotient_fits(z: Complex, w: Complex, z_limit: F64, w_limit: F
 
   if is_moderate(z) and is_moderate(w) {
     plain_quotient_fits(z, w)
-    prove identical(z / w, plain_quotient(z, w))
   } else {
     widened_range(z, z_limit)
     wide.new_range(w.re)
     wide.new_range(w.im)
     wide_quotient_fits(to_wide(z), to_wide(w), z_limit, w_limit)
-    prove identical(z / w, wide_quotient(to_wide(z), to_wide(w)))
   }
 }
 
@@ -143,15 +140,13 @@ proof fn band_fits(z: Complex, w: Complex, low: F64, high: F64) {
   spec top = plain_product(z, w.conj())
   spec bottom = w.re * w.re + w.im * w.im
   lemmas.product_size(z.re, w.re, 1e150, high)
-  lemmas.product_size(z.im, -w.im, 1e150, high)
-  lemmas.product_size(z.re, -w.im, 1e150, high)
-  lemmas.product_size(z.im, w.re, 1e150, high)
   lemmas.sum_size(z.re * w.re, z.im * -w.im, term)
   lemmas.sum_size(z.re * -w.im, z.im * w.re, term)
+
+  // Each part of the top is a sum of two such terms.
   prove top.re.abs() <= term + term and top.im.abs() <= term + term
   squares_range(w.re, w.im, low, high)
   lemmas.quotient_size(top.re, bottom, term + term, low * low)
-  lemmas.quotient_size(top.im, bottom, term + term, low * low)
 }
 
 proof fn squares_range(x: F64, y: F64, low: F64, high: F64) {
@@ -160,10 +155,7 @@ proof fn squares_range(x: F64, y: F64, low: F64, high: F64) {
   claim low * low <= x * x + y * y <= high * high + high * high
 
   lemmas.product_size(x, x, high, high)
-  lemmas.product_size(y, y, high, high)
   lemmas.sum_size(x * x, y * y, high * high)
-  lemmas.square_range(x, 0)
-  lemmas.square_range(y, 0)
   lemmas.square_range(if x.abs() >= low { x } else { y }, low)
   prove x * x + y * y >= x * x and x * x + y * y >= y * y
 }

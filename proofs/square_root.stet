@@ -85,7 +85,6 @@ internal proof fn square_is_near(z: Complex) {
   spec root = upper_sqrt(upper)
   sqrt_parts_are_accurate(z.re.abs(), z.im.abs())
   prove squares_to(root, upper, 9.5e-14 * size)
-  prove identical(z.sqrt(), if has_minus_sign(z.im) { root.conj() } else { root })
   prove identical(z, if has_minus_sign(z.im) { upper.conj() } else { upper })
   mirrored_square(root, upper, size)
   plain_square(z.sqrt(), z, 1e-13 * size)
@@ -157,7 +156,6 @@ proof fn unscaled(x: F64, y: F64) {
 
   one_changes_nothing(x)
   one_changes_nothing(y)
-  one_changes_nothing(((x + x.hypot(y)) / 2).sqrt())
 }
 
 proof fn one_changes_nothing(x: F64) { claim identical(x * 1, x) and identical(x / 1, x) }
@@ -206,11 +204,10 @@ proof fn half_angle_on_circle(cos: F64, sin: F64, half_cos: F64, half_sin: F64) 
   claim half_cos <= 1.1 and half_sin <= 1
   claim (half_cos * half_cos - half_sin * half_sin - cos).abs() <= 2.4e-14
 
-  prove 0.7 <= half_cos <= 1.1
-  prove half_sin <= 1
-
   spec (a, b) = (2 * half_cos * half_cos, 2 * half_sin * half_sin)
   prove (a * b - sin * sin).abs() <= 1.2e-14
+
+  // a is 1 + cos and sin^2 is 1 - cos^2, so dividing by a leaves b = 1 - cos.
   prove ((cos + 1) * b - (1 - cos * cos)).abs() <= 2.8e-14
   prove (b - (1 - cos)).abs() <= 3.5e-14
 }
