@@ -98,7 +98,8 @@ largest float may overflow. An F32 result is the F64 result, rounded.
 
 ## What's proved
 
-The claims are in proved.stet, apart from the last.
+The claims are in proved.stet, apart from the one about the size of `roots`. Their steps are in
+proofs/, parts/wide_range.stet and parts/lemmas.stet.
 
 - With parts of any signed integer type or `big.Integer`, each `ComplexOver` operation that returns
   is exact. They all return if the parts are no larger than 7 for i8, 127 for i16, 32,767 for i32,
@@ -113,8 +114,8 @@ The claims are in proved.stet, apart from the last.
 - In F32, `*`, `/`, `abs` and `arg` give the F64 result, rounded.
 - `roots(n)` returns n numbers, and the first is `root(n)`.
 
-The prover can't see inside Stet's real functions. So the following are proved for F64, given the
-rules about those in parts/assumed.stet, which are only tested.
+The prover can't see inside Stet's real functions, such as `hypot`, `atan2` and `ldexp`. So the
+following are proved for F64 alone, and assume the rules about those in parts/assumed.stet.
 
 - A product of finite numbers never has a NaN part, and it's finite if its true magnitude is under
   2^1020, which is a sixteenth of the largest float.
@@ -127,17 +128,26 @@ rules about those in parts/assumed.stet, which are only tested.
   That assumes that the real `sin` and `cos` undo `atan2`, which is most of the work.
 - The magnitude of a finite number is from one to two times its larger part. So it never vanishes,
   and can't overflow below half of the largest float. That comes straight from the real `hypot`.
-- `arg` and the imaginary part of `ln` are from -π to π, and in z's quadrant, even on the cut.
+- Unless a part is NaN, `arg` and the imaginary part of `ln` are from -π to π and have the sign of
+  z's imaginary part, even on the cut. They're at least π/2 in size left of the imaginary axis, and
+  at most that right of it.
 - For a finite number, each of the six inverse functions is in the range that the table of cuts
   gives, and the part that jumps across its cut has the sign of the side that z is on.
 
 ## What's only tested
 
-- The accuracy above, and with it the principal values and the lack of needless overflow.
-  test/accuracy.py compares random inputs from the whole range with mpmath.
-- That the side of a cut is the one that's documented, and the special values.
-  test/special_values.py compares `sqrt`, the elementary functions and their inverses with glibc.
-- The round trips through polar form and through a square root, and the rest of `roots`.
+- The rules in parts/assumed.stet.
+- The accuracy above. Apart from the two round trips, no proof says that a float result is near its
+  true value. test/accuracy.py compares random inputs with mpmath, from the whole range, on the axes
+  and on both sides of each cut.
+- The principal value and the side of the cut for `root`, `powf` and `pow`, and the rest of `roots`.
+- That a product, a quotient or a magnitude doesn't overflow between the limits above and the
+  largest float, and that a product or a quotient doesn't vanish on the way. Of the other functions,
+  only `sqrt` is proved not to overflow.
+- The round trips outside the range above, and their real error, which is a few ε.
+- The special values. test/special_values.py compares `sqrt`, the elementary functions and their
+  inverses with glibc.
+- That every other F32 result is the F64 result, rounded.
 - `ComplexOver` with floats or fractions as parts.
 
 Neither script ever skips. tests/approved/ has a hash of the results that each reference last

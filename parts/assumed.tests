@@ -22,5 +22,6 @@ test "ldexp does what the proofs assume" (seed: u64) {
   drawn = samples(seed, 0).first_items(4).map(z => z.re)
   for x in edges + drawn + [(1.0).nextafter(0), (-1.0).nextafter(0)] {
     for n in -1100..=1100 { expect is_scaled(x, n, x.ldexp(n)) }
+    for n in [Int.min_value(), -5000, 5000, Int.max_value()] { expect is_scaled(x, n, x.ldexp(n)) }
   }
 }

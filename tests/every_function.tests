@@ -6,6 +6,7 @@ fn values<T: Float + Ordered>(z: Complex<T>, w: Complex<T>) -> List<Complex<T>> 
   [z * w, z / w, z.reciprocal(), z.sqrt(), z.powi(7), z.powi(-7), z.powf(w.re), z.pow(w)].list()
     + [z.exp(), z.ln(), z.sin(), z.cos(), z.tan(), z.sinh(), z.cosh(), z.tanh()]
     + [z.asin(), z.acos(), z.atan(), z.asinh(), z.acosh(), z.atanh()]
+    + [Complex.from_polar(z.re, z.im), z.root(3)]
     + z.roots(5)
 }
 
