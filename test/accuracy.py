@@ -6,6 +6,7 @@ A second argument sets the seed. See tests/approved.py for --approve.
 """
 
 import math
+import multiprocessing
 import random
 import sys
 
@@ -176,10 +177,18 @@ if mp is None:
     print("Python's mpmath isn't installed, so this compares with the results that it approved")
     sys.exit(not approved.matches("accuracy", calls, results))
 
-worst = {}
-for (name, z, w), actual in zip(calls, results):
+
+def error_of(call, actual):
+    name, z, w = call
     reference, measure, _ = FUNCTIONS[name]
-    error = measure(actual, reference(exactly(name, z), mp.mpc(w)), z, w)
+    return measure(actual, reference(exactly(name, z), mp.mpc(w)), z, w)
+
+
+with multiprocessing.get_context("fork").Pool() as pool:
+    errors = pool.starmap(error_of, zip(calls, results), chunksize=50)
+
+worst = {}
+for (name, z, w), actual, error in zip(calls, results, errors):
     if name not in worst or error > worst[name][0]:
         worst[name] = (error, z, w, actual)
 
