@@ -1,4 +1,5 @@
 import complex { Complex, i }
+import math { pi }
 import ./helpers { c, edges, inf, is_close, is_same, largest, nan, scaled, smallest }
 
 test "the operators work on complex and real numbers" {
@@ -30,6 +31,16 @@ test "a product that fits doesn't overflow on the way" {
   z = scaled(c(17, 7), 508)
   expect z * z == scaled(c(240, 238), 1016)
   expect is_same(c(1e200, 1e200) * c(1e200, 1e200), c(0, inf))
+}
+
+test "a product that fits doesn't vanish on the way" {
+  // Each term of the imaginary part is half of the smallest float.
+  expect scaled(c(1, 1), -537) * scaled(c(1, 1), -538) == c(0, smallest)
+}
+
+test "a product that's barely below a cut stays below it" {
+  // The imaginary part is -1e-400.
+  expect (c(-1e-200, 0) * c(1, 1e-200)).arg() == -pi
 }
 
 test "scaling the factors only scales the product" (a: i8, b: i8, x: i8, y: i8, shift: u8) {
