@@ -1,5 +1,6 @@
 import complex { Complex, i }
 import math { pi }
+import random
 import ./helpers { c, edges, inf, is_close, is_same, largest, nan, scaled, smallest }
 
 test "the operators work on complex and real numbers" {
@@ -47,6 +48,25 @@ test "scaling the factors only scales the product" (a: i8, b: i8, x: i8, y: i8, 
   (z, w) = (c(F64(a), F64(b)), c(F64(x), F64(y)))
   exponent = 500 + Int(shift) % 16
   expect is_same(scaled(z, exponent) * scaled(w, exponent), scaled(z * w, 2 * exponent))
+}
+
+// Each part is exact before it's scaled, so it should be rounded just once, and keep its sign even
+// if it rounds to zero.
+test "a product keeps each part, and its sign, at the bottom of the range" (seed: u64) {
+  var rng = random.new(seed)
+  for _ in 0..200 {
+    [a, b, x, y] = List.filled_by(4, _ => F64(rng.below(19) - 9)) else panic("there are four")
+    (z, w) = (c(a, b), c(x, y))
+    (first, total) = (-30 - rng.below(1000), -1060 - rng.below(30))
+    expect is_same(scaled(z, first) * scaled(w, total - first), scaled(z * w, total))
+
+    // Here only one part of the product is tiny.
+    thin_z = c(a.ldexp(-300), b.ldexp(total + 300))
+    thin_w = c(x.ldexp(-300), y.ldexp(total + 300))
+    tiny_part = (z * w).im.ldexp(total)
+    expect (thin_z * thin_w).im.bits() == tiny_part.bits()
+    expect (c(thin_z.im, -thin_z.re) * thin_w).re.bits() == tiny_part.bits()
+  }
 }
 
 test "an infinity times anything but zero or NaN is infinite" {
