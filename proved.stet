@@ -177,7 +177,8 @@ pub proof fn squaring_undoes_sqrt(z: Complex) {
   spec size = max(z.re.abs(), z.im.abs())
   spec square = z.sqrt() * z.sqrt()
 
-  require assumed.hypot_is_bounded(), assumed.hypot_is_accurate(), 1e-18 <= size <= 1e18
+  require assumed.hypot_is_bounded(), assumed.hypot_is_accurate(), assumed.ldexp_scales()
+  require 1e-18 <= size <= 1e18
 
   claim (square.re - z.re).abs() <= 1e-13 * size and (square.im - z.im).abs() <= 1e-13 * size
 

@@ -2,8 +2,8 @@
 
 part of complex
 
-// This is `self * other`. A part of the result is only infinite if its value is too large, or if an
-// operand is infinite.
+// This is `self * other`. No step underflows, and a part of the result is only infinite if its
+// value is too large, or if an operand is infinite.
 pub fn Complex.times(self, other: Complex<T>) -> Complex<T> {
   Complex<T>.nearest(product(@to_f64(), other.to_f64()))
 }
@@ -20,15 +20,29 @@ pub fn Complex.reciprocal(self) -> Complex<T> { @by_symmetry(upper_reciprocal) }
 
 fn product(z: Complex, w: Complex) -> Complex {
   plain = plain_product(z, w)
-  if plain.is_finite() { plain } else { extreme_product(z, w) }
+  if not plain.is_finite() { return extreme_product(z, w) }
+
+  // A term that underflowed can change a part, or its sign, but only a part that's tiny itself.
+  if not is_tiny(plain.re) and not is_tiny(plain.im) { return plain }
+  if is_moderate(z) and is_moderate(w) { return plain }
+
+  wide = wide_product(z, w)
+  Complex(
+    if is_tiny(plain.re) { wide.re } else { plain.re },
+    if is_tiny(plain.im) { wide.im } else { plain.im },
+  )
 }
+
+fn is_tiny(x: F64) -> Bool { x.abs() < 1e-290 }
+
+fn wide_product(z: Complex, w: Complex) -> Complex { from_wide(to_wide(z).mul(to_wide(w))) }
 
 fn plain_product(z: Complex, w: Complex) -> Complex {
   Complex(z.re * w.re - z.im * w.im, z.re * w.im + z.im * w.re)
 }
 
 fn extreme_product(z: Complex, w: Complex) -> Complex {
-  if z.is_finite() and w.is_finite() { return from_wide(to_wide(z).mul(to_wide(w))) }
+  if z.is_finite() and w.is_finite() { return wide_product(z, w) }
   if z.is_nan() or w.is_nan() { return undefined }
 
   // The formula can make NaNs of both parts, when the product should be infinite.

@@ -69,6 +69,7 @@ fn is_direction_of(x: F64, y: F64, length: F64, cos: F64, sin: F64) -> Bool {
 fn is_scaled(x: F64, n: Int, scaled: F64) -> Bool {
   if not (x.abs() < 1) { return true }
   if x == 0 or n == 0 { return scaled == x }
+  if n <= -300 and not (scaled.abs() <= 1e-90) { return false }
   if n < 0 {
     return scaled.abs() <= x.abs() and not (x > 0 and scaled < 0)
   }

@@ -39,6 +39,22 @@ pub proof fn new_range(x: F64) {
   prove x == 0 or 0.5 <= x.frexp().0.abs() < 1
 }
 
+pub proof fn small_range(x: F64) {
+  require x.abs() <= 1e29
+
+  claim Wide(x).is_sound(1101) and Wide(x).is_under(100)
+  claim if x.abs() < 1e-150 { Wide(x).is_under(-490) }
+
+  new_range(x)
+  if x.abs() < 1e-300 {
+    lemmas.product_size(x, 18_014_398_509_481_984, 1e-300, 18_014_398_509_481_984)
+    prove (x * 18_014_398_509_481_984).abs() < 1e-200
+  }
+
+  prove x == 0 or x.frexp().1 <= 100
+  prove if 0 < x.abs() < 1e-150 { x.frexp().1 <= -490 }
+}
+
 pub proof fn negation_range(x: Wide, range: F64, limit: F64) {
   claim x.neg().is_sound(range) == x.is_sound(range)
     and x.neg().is_under(limit) == x.is_under(limit)
@@ -127,6 +143,11 @@ pub proof fn to_f64_range(x: Wide) {
   require assumed.ldexp_scales(), x.is_sound(8200)
 
   claim not x.to_f64().is_nan() and if x.is_under(1024.5) { x.to_f64().is_finite() }
+  claim if x.is_under(-301) { x.to_f64().abs() <= 1e-90 }
+
+  prove if x.exponent <= -301 {
+    x.exponent.to_int_clamped(-longest_shift, longest_shift) <= -300
+  }
 
   prove if x.exponent <= 1024.5 {
     x.exponent.to_int_clamped(-longest_shift, longest_shift) <= 1024

@@ -29,11 +29,10 @@ internal proof fn product_fits(z: Complex, w: Complex, z_limit: F64, w_limit: F6
     (z * w).is_finite()
   }
 
-  spec wide_product = to_wide(z).mul(to_wide(w))
   widened_range(z, z_limit)
   widened_range(w, w_limit)
   wide_product_range(to_wide(z), to_wide(w), z_limit, w_limit)
-  narrowed_range(wide_product, z_limit + w_limit + 2.1)
+  narrowed_range(to_wide(z).mul(to_wide(w)), z_limit + w_limit + 2.1)
 }
 
 proof fn widened_range(z: Complex, limit: F64) {

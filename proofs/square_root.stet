@@ -77,7 +77,8 @@ internal proof fn square_is_near(z: Complex) {
   spec size = max(z.re.abs(), z.im.abs())
   spec square = z.sqrt() * z.sqrt()
 
-  require assumed.hypot_is_bounded(), assumed.hypot_is_accurate(), 1e-18 <= size <= 1e18
+  require assumed.hypot_is_bounded(), assumed.hypot_is_accurate(), assumed.ldexp_scales()
+  require 1e-18 <= size <= 1e18
 
   claim (square.re - z.re).abs() <= 1e-13 * size and (square.im - z.im).abs() <= 1e-13 * size
 
@@ -87,16 +88,19 @@ internal proof fn square_is_near(z: Complex) {
   prove squares_to(root, upper, 9.5e-14 * size)
   prove identical(z, if has_minus_sign(z.im) { upper.conj() } else { upper })
   mirrored_square(root, upper, size)
-  plain_square(z.sqrt(), z, 1e-13 * size)
+  sqrt_parts_are_ordinary(z.re.abs(), z.im.abs())
+  prove is_ordinary(root)
+  prove is_ordinary(z.sqrt())
+  actual_square(z.sqrt(), z, size)
 }
 
 proof fn mirrored_square(root: Complex, z: Complex, size: F64) {
   require squares_to(root, z, 9.5e-14 * size), 0 <= z.im <= size, 1e-18 <= size <= 1e18
 
-  claim squares_to(root, z, 1e-13 * size) and squares_to(root.conj(), z.conj(), 1e-13 * size)
+  claim squares_to(root, z, 9.8e-14 * size) and squares_to(root.conj(), z.conj(), 9.8e-14 * size)
 
   spec (a, b) = (root.re, root.im)
-  prove 9.5e-14 * size <= 1e-13 * size
+  prove 9.5e-14 * size <= 9.8e-14 * size
   prove identical((-b) * (-b), b * b)
   prove identical(a * (-b), -(a * b)) and identical((-b) * a, -(a * b)) and identical(b * a, a * b)
   mirrored_sum(a * b, z.im, size)
@@ -105,7 +109,7 @@ proof fn mirrored_square(root: Complex, z: Complex, size: F64) {
 proof fn mirrored_sum(half: F64, y: F64, size: F64) {
   require (half + half - y).abs() <= 9.5e-14 * size, 0 <= y <= size, 1e-18 <= size <= 1e18
 
-  claim (-half + -half - -y).abs() <= 1e-13 * size
+  claim (-half + -half - -y).abs() <= 9.8e-14 * size
 
   prove (half + half - y).abs() <= 1e6
   prove half.is_finite()
@@ -116,15 +120,67 @@ proof fn mirrored_sum(half: F64, y: F64, size: F64) {
   prove half.abs() <= size
 }
 
-proof fn plain_square(root: Complex, z: Complex, tolerance: F64) {
-  spec square = root * root
+spec fn is_ordinary(root: Complex) -> Bool {
+  root.re.abs() <= 1e29
+    and root.im.abs() <= 1e29
+    and (root.re.abs() >= 1e-10 or root.im.abs() >= 1e-10)
+}
 
-  require squares_to(root, z, tolerance), tolerance <= 1e6, z.is_finite()
+proof fn sqrt_parts_are_ordinary(x: F64, y: F64) {
+  spec larger = larger_part_of_sqrt(x, y)
 
-  claim (square.re - z.re).abs() <= tolerance and (square.im - z.im).abs() <= tolerance
+  require assumed.hypot_is_bounded(), x >= 0, y >= 0, 1e-18 <= max(x, y) <= 1e18
 
-  prove (root.re * root.re - root.im * root.im).is_finite()
-  prove (root.re * root.im + root.im * root.re).is_finite()
+  claim 1e-10 <= larger <= 1e10 and (y / (2 * larger)).abs() <= 1e28
+
+  spec length = x.hypot(y)
+  prove 1e-18 <= length <= 2e18
+  prove identical(larger, scaled_sqrt(x, y, 1))
+  unscaled(x, y)
+  prove 1e-10 <= ((x + length) / 2).sqrt() <= 1e10
+}
+
+// `*` is the plain formula, except that it works out a tiny imaginary part again.
+proof fn actual_square(root: Complex, z: Complex, size: F64) {
+  spec (plain, square) = (plain_product(root, root), root * root)
+
+  require assumed.ldexp_scales(), is_ordinary(root), squares_to(root, z, 9.8e-14 * size)
+  require z.re.abs() <= size, z.im.abs() <= size, 1e-18 <= size <= 1e18
+
+  claim (square.re - z.re).abs() <= 1e-13 * size and (square.im - z.im).abs() <= 1e-13 * size
+
+  prove plain.is_finite()
+  prove 9.8e-14 * size <= 1e-13 * size
+  if is_moderate(root) { return }
+  prove root.re.abs() < 1e-150 or root.im.abs() < 1e-150
+  prove not is_tiny(plain.re)
+  if not is_tiny(plain.im) { return }
+  thin_square(root)
+  both_are_near(plain.im, wide_product(root, root).im, z.im, size)
+}
+
+proof fn both_are_near(plain: F64, wide: F64, y: F64, size: F64) {
+  require plain.abs() <= 1e-90, wide.abs() <= 1e-90, y.abs() <= size, 1e-18 <= size <= 1e18
+  require (plain - y).abs() <= 9.8e-14 * size
+
+  claim (wide - y).abs() <= 1e-13 * size
+}
+
+proof fn thin_square(root: Complex) {
+  require assumed.ldexp_scales(),
+    is_ordinary(root),
+    root.re.abs() < 1e-150 or root.im.abs() < 1e-150
+
+  claim wide_product(root, root).im.abs() <= 1e-90
+
+  spec (a, b) = (Wide(root.re), Wide(root.im))
+  spec (a_limit, b_limit) = if root.re.abs() < 1e-150 { (-490.0, 100.0) } else { (100.0, -490.0) }
+  wide.small_range(root.re)
+  wide.small_range(root.im)
+  wide.product_range(a, b, a_limit, b_limit)
+  wide.product_range(b, a, b_limit, a_limit)
+  wide.sum_range(a.mul(b), b.mul(a), -389)
+  wide.to_f64_range(a.mul(b).add(b.mul(a)))
 }
 
 proof fn sqrt_parts_are_accurate(x: F64, y: F64) {

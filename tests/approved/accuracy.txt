@@ -1,4 +1,4 @@
-times 28e063f77a7a7709
+times 2bf71f0f9e356903
 over c2495a1fecf20bd6
 real_over 6fd65e326e99c351
 reciprocal b6a82ec956ed70ec
@@ -21,5 +21,5 @@ acosh dbc5144293be7c13
 atanh 591187015b61f2b9
 powi 861a9600b522ec99
 powf 3310a081357fda62
-pow 3783afe8a83d51a9
+pow 56a29ef42c1ad02c
 root 985894e0ac450824
