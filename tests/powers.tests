@@ -52,6 +52,11 @@ test "the sign of zero picks the side of a power's cut" {
   expect is_close(c(-1, side * 0).pow(i), c((-side * pi).exp(), 0))
 }
 
+test "a real power beside an axis keeps its smaller part, and so its side of a cut" {
+  expect c(-1e-20, 1).powf(66).arg() == -pi
+  expect c(-1, 1e-20).powf(0.5).re.is_near(5e-21, 1e-35)
+}
+
 test "a large power of a number near 1 keeps its digits" {
   expect is_close(c(1, 1e-12).powf(1e12), c(0, 1).exp() * (5e-13).exp())
 }

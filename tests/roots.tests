@@ -78,6 +78,12 @@ test "roots on an axis are exactly on it" {
   expect Complex<F32>(-27, 0).roots(3)[1] == Complex<F32>(-3, 0)
 }
 
+test "a root on the negative real axis keeps its side" {
+  side = each(1.0, -1.0)
+  expect is_same(c(-8, side * 0).roots(3)[if side > 0 { 1 } else { 2 }], c(-2, side * 0))
+  expect is_same(c(16, side * 0).roots(4)[2], c(4, side * 0).roots(2)[1])
+}
+
 test "the roots of a real number come in conjugate pairs" {
   roots = c(each(5.0, -5.0), each(0.0, -0.0)).roots(each(1..12))
   expect roots.all(root => roots.has(root.conj()))
