@@ -42,7 +42,7 @@ fn upper_powf(z: Complex, exponent: F64) -> Complex {
 
 fn polar_power(z: Complex, exponent: F64) -> Complex {
   if z.is_nan() or exponent.is_nan() { return undefined }
-  unit = unit_at_half_turns(times_keeping_zero(z.arg() / pi, exponent))
+  unit = angle_of(z).times(exponent).unit()
 
   // The real `pow` is the more accurate way, unless the magnitude has already lost digits that
   // matter, by being close to 1 or out of range.

@@ -30,12 +30,12 @@ pub fn Complex.roots(self, degree: Degree) -> List<Complex<T>> {
 
   z = @to_f64()
   magnitude = root_of_magnitude(z, degree)
-  half_turns = z.arg() / pi
+  angle = angle_of(z)
   var all: List<Complex<T>> = [principal]
   for k in 1..degree {
     // Going the shorter way around makes the roots of a real number exact mirror images.
-    turns = if half_turns + 2 * F64(k) <= F64(degree) { k } else { k - degree }
-    unit = unit_at_half_turns((half_turns + 2 * F64(turns)) / F64(degree))
+    turns = if angle.half_turns + 2 * F64(k) <= F64(degree) { k } else { k - degree }
+    unit = Angle { ..angle, half_turns: angle.half_turns + 2 * F64(turns) }.over(degree).unit()
     all.push(Complex<T>.nearest(stretched(unit, magnitude)))
   }
 
@@ -45,7 +45,11 @@ pub fn Complex.roots(self, degree: Degree) -> List<Complex<T>> {
 fn upper_root(z: Complex, degree: Degree) -> Complex {
   if degree == 1 { return z }
   if degree == 2 { return upper_sqrt(z) }
-  stretched(unit_at_half_turns(z.arg() / pi / F64(degree)), root_of_magnitude(z, degree))
+  stretched(angle_of(z).over(degree).unit(), root_of_magnitude(z, degree))
+}
+
+fn Angle.over(self, degree: Degree) -> Angle {
+  Angle { half_turns: @half_turns / F64(degree), offset: @offset / F64(degree) }
 }
 
 // Returns |z|^(1 / degree), even if |z| itself would overflow or be subnormal.

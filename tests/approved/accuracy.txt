@@ -20,6 +20,6 @@ asinh 4ea996f6fc422383
 acosh dbc5144293be7c13
 atanh 591187015b61f2b9
 powi 861a9600b522ec99
-powf 3310a081357fda62
-pow 56a29ef42c1ad02c
-root 985894e0ac450824
+powf 0614a87a2673d3dc
+pow 1172af7f3e136a95
+root 5cf2381c0ff73679
