@@ -46,13 +46,11 @@ pub proof fn small_range(x: F64) {
   claim if x.abs() < 1e-150 { Wide(x).is_under(-490) }
 
   new_range(x)
+
+  // As in `split_range`, the prover needs the size of a subnormal that has been scaled.
   if x.abs() < 1e-300 {
     lemmas.product_size(x, 18_014_398_509_481_984, 1e-300, 18_014_398_509_481_984)
-    prove (x * 18_014_398_509_481_984).abs() < 1e-200
   }
-
-  prove x == 0 or x.frexp().1 <= 100
-  prove if 0 < x.abs() < 1e-150 { x.frexp().1 <= -490 }
 }
 
 pub proof fn negation_range(x: Wide, range: F64, limit: F64) {

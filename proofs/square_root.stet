@@ -90,7 +90,6 @@ internal proof fn square_is_near(z: Complex) {
   mirrored_square(root, upper, size)
   sqrt_parts_are_ordinary(z.re.abs(), z.im.abs())
   prove is_ordinary(root)
-  prove is_ordinary(z.sqrt())
   actual_square(z.sqrt(), z, size)
 }
 
