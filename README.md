@@ -40,7 +40,8 @@ its own. Build it with `stet build demo/main.stet -o demo-program`.
 
 **`ComplexOver<T>`** has `add`, `sub`, `mul`, `neg`, `conj` and `abs_squared`. T is a signed
 integer, a `big.Integer`, a float, or any type of yours with a line for `Arithmetic`, such as a
-fraction. It's as exact as T is. A fixed-size integer panics if any step overflows.
+fraction. For another package's number, wrap it in a type of yours. It's as exact as T is. A
+fixed-size integer panics if any step overflows, even if the result would fit.
 
 ## Branch cuts
 
@@ -52,6 +53,10 @@ A real number x in `x + z`, `x - z`, `x * z` or `z / x` has no imaginary zero, s
 side. But `x / z` is `(x + 0i) / z`, and between two complex numbers, zeros of opposite signs add up
 to 0.0. So `-1 / z` is above the cut for both 2 + 0i and 2 - 0i. Where the side matters, write
 `x * z.reciprocal()`.
+
+When a root or a real power of a number on an axis lands on an axis, its zero has the sign that it
+would get from just beside the first axis. So the real cube root of -8 + 0i is -2 + 0i, that of
+-8 - 0i is -2 - 0i, and the negative fourth root of 16 + 0i is -2 - 0i.
 
 | Function | Cut | Principal value |
 |-|-|-|
@@ -96,6 +101,9 @@ largest float may overflow. An F32 result is the F64 result, rounded.
 | `powf(w)`, `pow(w)` | that, times 1 + \|w\| (1 + \|ln z\|) |
 | `abs`, `arg`, `from_polar`, `reciprocal`, `sqrt`, the elementary functions and their inverses | 5ε of each part |
 
+A power's bound only holds while it's smaller than the result, which is so for any exponent up to
+1e12 in size. Past that point no digit may be right, and the result may even overflow or vanish.
+
 ## What's proved
 
 The claims are in proved.stet, apart from the one about the size of `roots`. Their steps are in
@@ -132,7 +140,8 @@ following are proved for F64 alone, and assume the rules about those in parts/as
   z's imaginary part, even on the cut. They're at least π/2 in size left of the imaginary axis, and
   at most that right of it.
 - For a finite number, each of the six inverse functions is in the range that the table of cuts
-  gives, and the part that jumps across its cut has the sign of the side that z is on.
+  gives, and the part that jumps across its cut has the sign of the side that z is on. For `acos`,
+  it has the opposite sign, as in C.
 
 ## What's only tested
 
@@ -140,7 +149,8 @@ following are proved for F64 alone, and assume the rules about those in parts/as
 - The accuracy above. Apart from the two round trips, no proof says that a float result is near its
   true value. test/accuracy.py compares random inputs with mpmath, from the whole range, on the axes
   and on both sides of each cut.
-- The principal value and the side of the cut for `root`, `powf` and `pow`, and the rest of `roots`.
+- The principal value and the side of the cut for `root`, `powf` and `pow`, and the rest of `roots`,
+  including that the roots of a conjugate are the conjugates of the roots.
 - That a product, a quotient or a magnitude doesn't overflow between the limits above and the
   largest float, and that a product or a quotient doesn't vanish on the way. Of the other functions,
   only `sqrt` is proved not to overflow.
