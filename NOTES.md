@@ -25,6 +25,10 @@
    - `x / z`, for a real x, is `(x + 0i) / z`, and doesn't always keep the side: `(-1 / z).sqrt()` is
      the same for 2 + 0i and 2 - 0i. `x * z.reciprocal()` does keep it.
 6. No float crashes my program, not even a zero, an infinity or a NaN.
+7. What I print the ordinary way, or write as whole numbers, reads back as the very same number,
+   down to the sign of a zero. A NaN part comes back as a NaN.
+8. No text crashes or hangs my program, whatever it holds.
+9. In degrees too, the sign of my zero picks the side of a cut, and opposite angles give conjugates.
 
 ## Other rules
 - There are two types, since Stet gives operators only to records of floats. Floats get `Complex`,
@@ -35,3 +39,12 @@
   ignores that sign, and a NaN equals nothing.
 - `roots` goes counterclockwise from the principal root. A degree has to be at least 1.
 - `from_polar` takes a negative magnitude, which points the opposite way.
+- In degrees, whole turns drop out exactly, a multiple of 90 lands on an axis, and a number on an
+  axis or a diagonal has a multiple of 45 as its angle. The rest is as for radians.
+- Text is read in rectangular or polar form, to the nearest floats. Anything else is refused as
+  empty, malformed or too large, and it's only too large if all of it is well formed.
+- A number is written in either form to a chosen precision, rounded from the float's exact value
+  with ties away from zero. Every zero keeps its sign.
+- A number with signed integer parts is written as `3-4i`, and read from any rectangular form whose
+  numbers are plain digits. An unbounded part may have any number of them.
+- A zero magnitude at -Infinity degrees is 0-0i, by rule 9, where `from_polar` gives 0+0i.
