@@ -7,7 +7,7 @@
 pub module
 
 part parts/any_number, parts/arithmetic, parts/polar, parts/roots, parts/exponential
-part parts/trigonometry, parts/inverses, parts/powers
+part parts/trigonometry, parts/inverses, parts/powers, parts/degrees
 part proofs/square_root, proofs/cuts, proofs/overflow
 
 import big

@@ -29,7 +29,7 @@ rng = random.Random(ARGUMENTS[1] if len(ARGUMENTS) > 1 else 1)
 # The error that README.md promises, in epsilons.
 LIMIT = 5
 
-WITH_CUTS = "polar sqrt ln asin acos atan asinh acosh atanh powf pow root".split()
+WITH_CUTS = "polar sqrt ln asin acos atan asinh acosh atanh powf pow root degrees".split()
 
 # These results are infinite, and special_values.py covers them.
 POLES = {"atanh": (1, -1), "atan": (1j, -1j)}
@@ -164,6 +164,8 @@ FUNCTIONS = {
     "powf": (lambda z, w: z**w, error_of_power, random_real),
     "pow": (lambda z, w: z**w, error_of_power, random_exponent),
     "root": (lambda z, w: z ** (1 / mp.mpf(w.real)), error_by_magnitude, random_degree),
+    "degrees": unary(lambda z: mp.degrees(mp.arg(z))),
+    "from_degrees": unary(lambda z: z.real * mp.expjpi(z.imag / 180)),
 }
 
 calls = [

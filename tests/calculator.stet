@@ -14,6 +14,8 @@ fn evaluate(name: Str, z: Complex, w: Complex) -> Complex? {
     "reciprocal" => z.reciprocal()
     "polar" => Complex(z.abs(), z.arg())
     "from_polar" => Complex.from_polar(z.re, z.im)
+    "degrees" => Complex(z.arg_degrees(), 0.0)
+    "from_degrees" => Complex.from_polar_degrees(z.re, z.im)
     "sqrt" => z.sqrt()
     "exp" => z.exp()
     "ln" => z.ln()

@@ -23,3 +23,5 @@ powi 861a9600b522ec99
 powf 0614a87a2673d3dc
 pow 1172af7f3e136a95
 root 5cf2381c0ff73679
+degrees cdea6305571ac6b4
+from_degrees 697811f92bf96407

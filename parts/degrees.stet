@@ -1,0 +1,59 @@
+// Polar form with angles in degrees. Unlike pi, 180 is exact, so an angle can be measured from the
+// nearest axis before anything is rounded.
+
+part of complex
+
+// An angle below this may be subnormal in radians, where it would lose digits. It's so small that
+// it equals its sine and its tangent.
+const tiny_degrees = 1e-300
+
+// Returns the number with this magnitude at an angle in degrees, which may have any size. A
+// multiple of 90 is exactly on an axis. If the magnitude is positive, an imaginary zero then has
+// the angle's sign, and a real zero is positive.
+pub fn Complex.from_polar_degrees(magnitude: T, angle: T) -> Complex<T> {
+  value = Complex<T>.nearest(counterclockwise(F64(magnitude), F64(angle.abs())))
+  if has_minus_sign(F64(angle)) { value.conj() } else { value }
+}
+
+// The angle mustn't have a minus sign.
+fn counterclockwise(magnitude: F64, degrees: F64) -> Complex {
+  if 0 < degrees < tiny_degrees {
+    return Complex(magnitude, (magnitude * degrees).to_radians())
+  }
+
+  stretched(unit_in_turn(degrees % 360), magnitude)
+}
+
+// Each of these returns the point on the unit circle at an angle in degrees, by reflecting the
+// second half of its range onto the first. The subtractions are exact.
+fn unit_in_turn(degrees: F64) -> Complex {
+  if degrees > 180 { unit_in_half_turn(360 - degrees).conj() } else { unit_in_half_turn(degrees) }
+}
+
+fn unit_in_half_turn(degrees: F64) -> Complex {
+  if degrees > 90 { -unit_in_quadrant(180 - degrees).conj() } else { unit_in_quadrant(degrees) }
+}
+
+fn unit_in_quadrant(degrees: F64) -> Complex {
+  // The sine and the cosine of a rounded pi / 4 differ, which would miss the diagonal.
+  if degrees == 45 { return Complex((0.5).sqrt(), (0.5).sqrt()) }
+  if degrees < 45 { return unit_at(degrees.to_radians()) }
+  mirrored = unit_at((90 - degrees).to_radians())
+  Complex(mirrored.im, mirrored.re)
+}
+
+// Returns the angle from the positive real axis in degrees, from -180 to 180, with the same cut as
+// `arg`. On an axis or a diagonal, it's exactly a multiple of 45.
+pub fn Complex.arg_degrees(self) -> T {
+  degrees = T(upper_degrees(Complex(F64(@re), F64(@im.abs()))))
+  if has_minus_sign(F64(@im)) { -degrees } else { degrees }
+}
+
+fn upper_degrees(z: Complex) -> F64 {
+  if z.re.is_finite() and z.re > 0 and z.im / z.re < tiny_degrees {
+    return (z.im * two_to_the_54 / z.re).to_degrees() / two_to_the_54
+  }
+
+  angle = angle_of(z)
+  180 * angle.half_turns + angle.offset.to_degrees()
+}
