@@ -8,6 +8,7 @@ pub module
 
 part parts/any_number, parts/arithmetic, parts/polar, parts/roots, parts/exponential
 part parts/trigonometry, parts/inverses, parts/powers, parts/degrees
+part parts/reading
 part proofs/square_root, proofs/cuts, proofs/overflow
 
 import big
@@ -15,6 +16,7 @@ import math { pi }
 import ./parts/assumed
 import ./parts/lemmas
 import ./parts/real { has_minus_sign, infinity, ln_2, nan, times_keeping_zero }
+import ./parts/syntax
 import ./parts/wide { Wide }
 
 // The number re + im * i, where T is F64 or F32. It has `+`, `-`, `*` and `/`, with a real number
