@@ -8,13 +8,14 @@ pub module
 
 part parts/any_number, parts/arithmetic, parts/polar, parts/roots, parts/exponential
 part parts/trigonometry, parts/inverses, parts/powers, parts/degrees
-part parts/reading
+part parts/reading, parts/writing
 part proofs/square_root, proofs/cuts, proofs/overflow
 
 import big
 import math { pi }
 import ./parts/assumed
 import ./parts/lemmas
+import ./parts/numeral
 import ./parts/real { has_minus_sign, infinity, ln_2, nan, times_keeping_zero }
 import ./parts/syntax
 import ./parts/wide { Wide }
