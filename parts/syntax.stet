@@ -14,6 +14,8 @@ pub const space = ascii_set(" ")
 
 const digits = ascii_set("0123456789")
 
+pub fn Number.is_plain_digits(self) -> Bool { @size.bytes.all(byte => byte.is_digit()) }
+
 // Returns none if the text is malformed.
 pub fn form_of(text: Str) -> Form? {
   var scanner = scan.new(text.trim_chars(space))
