@@ -31,9 +31,11 @@ Mod7 is Arithmetic {
 }
 
 fn main() {
+  volts = Complex<F64>.parse("230∠-120°")
   for hertz in [100.0, 1500.0, 10_000.0] {
-    (ohms, phase) = impedance(hertz).to_polar()
-    Console.print("{hertz} Hz: {ohms.to_fixed(1)} ohms at {phase.to_degrees().to_fixed(1)} degrees")
+    ohms = impedance(hertz)
+    both_forms = "{ohms.rectangular_text(4, :j)} = {ohms.polar_text(4, 1)}"
+    Console.print("{hertz} Hz: {both_forms} ohms, which draws {(volts / ohms).polar_text(3, 1)} A")
   }
 
   place = transverse_mercator(45, 3)
@@ -43,7 +45,7 @@ fn main() {
   Console.print("Either side of a cut: {Complex(-4.0, 0.0).sqrt()}, {Complex(-4.0, -0.0).sqrt()}")
 
   whole = ComplexOver(3, 4).mul(ComplexOver(5, 6))
-  Console.print("(3+4i)(5+6i) in integers: {whole.re}, {whole.im}")
+  Console.print("(3+4i)(5+6i) in integers: {whole.rectangular_text()}")
 
   modular = ComplexOver(Mod7(3), Mod7(4)).mul(ComplexOver(Mod7(5), Mod7(6)))
   Console.print("The same modulo 7: {modular.re.value}, {modular.im.value}")
