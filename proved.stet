@@ -1,7 +1,7 @@
 // Laws about the package. This file is only here for its proofs, and users can't import it.
 import big
 import math { pi }
-import ./complex { Arithmetic, Complex, ComplexOver, Degree }
+import ./complex { Arithmetic, Complex, ComplexOver, Degree, Digits, Places, Unit }
 import ./parts/assumed
 import ./parts/real { has_minus_sign, times_keeping_zero }
 
@@ -354,6 +354,7 @@ fn use_floats<T: Float + Ordered>(z: Complex<T>, w: Complex<T>, n: Int, degree: 
   _ = (z + w, z - w, -z, z * w, z / w, z.conj(), z.reciprocal())
   _ = (w.re + z, z + w.re, w.re - z, z - w.re, w.re * z, z * w.re, w.re / z, z / w.re)
   _ = (z.abs(), z.arg(), z.to_polar(), Complex.from_polar(z.re, z.im))
+  _ = (z.arg_degrees(), Complex.from_polar_degrees(z.re, z.im))
   _ = (z.sqrt(), z.root(degree), z.powi(n), z.powf(w.re), z.pow(w), z.exp(), z.ln())
   _ = (z.sin(), z.cos(), z.tan(), z.sinh(), z.cosh(), z.tanh())
   _ = (z.asin(), z.acos(), z.atan(), z.asinh(), z.acosh(), z.atanh())
@@ -388,4 +389,70 @@ pub proof fn f32s_are_rounded_once(z: Complex<F32>, w: Complex<F32>) {
   claim identical(z * w, Complex<F32>.nearest(z.to_f64() * w.to_f64()))
   claim identical(z / w, Complex<F32>.nearest(z.to_f64() / w.to_f64()))
   claim identical(z.abs(), F32(z.to_f64().abs())) and identical(z.arg(), F32(z.to_f64().arg()))
+}
+
+// Reading may refuse a text, but it always gives an answer.
+pub fn read_any_text(text: Str) {
+  claim never panics
+  claim terminates
+
+  _ = Complex<F64>.parse(text) catch _ {}
+  _ = Complex<F32>.parse(text) catch _ {}
+  _ = ComplexOver<i8>.parse(text) catch _ {}
+  _ = ComplexOver<i16>.parse(text) catch _ {}
+  _ = ComplexOver<i32>.parse(text) catch _ {}
+  _ = ComplexOver<Int>.parse(text) catch _ {}
+  _ = ComplexOver<i128>.parse(text) catch _ {}
+}
+
+// big splits a long number in halves recursively, and the prover doesn't follow how deep that goes.
+pub fn read_any_big_text(text: Str) {
+  claim never panics except ["deep recursion"]
+  claim terminates
+
+  _ = ComplexOver<big.Integer>.parse(text) catch _ {}
+}
+
+// This uses big too, for the exact digits of a float.
+pub fn write_any_float(
+  z: Complex<F64>,
+  narrow: Complex<F32>,
+  digits: Digits,
+  places: Places,
+  unit: Unit,
+) {
+  claim never panics except ["deep recursion"]
+  claim terminates
+
+  _ = (z.rectangular_text(digits, unit), z.polar_text(digits, places))
+  _ = (narrow.rectangular_text(digits, unit), narrow.polar_text(digits, places))
+}
+
+spec fn mirrors_degrees<T: Float + Ordered>(z: Complex<T>, magnitude: T, angle: T) -> Bool {
+  identical(z.conj().arg_degrees(), -z.arg_degrees())
+    and identical(
+      Complex.from_polar_degrees(magnitude, -angle),
+      Complex.from_polar_degrees(magnitude, angle).conj(),
+    )
+}
+
+pub proof fn opposite_angles_are_conjugates(z: Complex<F64>, magnitude: F64, angle: F64) {
+  require not z.im.is_nan(), not angle.is_nan()
+
+  claim mirrors_degrees(z, magnitude, angle)
+}
+
+pub proof fn opposite_angles_are_conjugates_in_f32(z: Complex<F32>, magnitude: F32, angle: F32) {
+  require not z.im.is_nan(), not angle.is_nan()
+
+  claim mirrors_degrees(z, magnitude, angle)
+}
+
+// That would still hold if both sides were wrong. This says which side an angle is on.
+pub proof fn degrees_are_principal(z: Complex) {
+  require assumed.atan2_keeps_quadrants(), not z.re.is_nan(), not z.im.is_nan()
+
+  claim z.arg_degrees().abs() <= 180 and has_sign(z.arg_degrees(), has_minus_sign(z.im))
+  claim if z.re < 0 { z.arg_degrees().abs() >= 90 }
+  claim if z.re > 0 { z.arg_degrees().abs() <= 90 }
 }

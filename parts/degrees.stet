@@ -50,10 +50,23 @@ pub fn Complex.arg_degrees(self) -> T {
 }
 
 fn upper_degrees(z: Complex) -> F64 {
+  claim if has_upper_angle(z) { is_upper_angle_of(z, result) }
+
+  proof tiny_slopes_are_acute(z)
+  proof degrees_from_axes_are_principal(z)
   if z.re.is_finite() and z.re > 0 and z.im / z.re < tiny_degrees {
-    return (z.im * two_to_the_54 / z.re).to_degrees() / two_to_the_54
+    return (z.im * two_to_the_54).atan2(z.re).to_degrees() / two_to_the_54
   }
 
-  angle = angle_of(z)
-  180 * angle.half_turns + angle.offset.to_degrees()
+  angle_of(z).degrees()
+}
+
+fn Angle.degrees(self) -> F64 { 180 * @half_turns + @offset.to_degrees() }
+
+spec fn has_upper_angle(z: Complex) -> Bool {
+  assumed.atan2_keeps_quadrants() and not z.re.is_nan() and is_plus(z.im)
+}
+
+spec fn is_upper_angle_of(z: Complex, degrees: F64) -> Bool {
+  is_up_to(degrees, 180) and if z.re < 0 { degrees >= 90 } and if z.re > 0 { degrees <= 90 }
 }

@@ -7,6 +7,7 @@ import ./real { has_minus_sign }
 type Numeral { digits: Text, point: Int }
 
 const zero = Numeral { digits: "", point: 0 }
+const hidden_bit: u64 = 1 << 52
 
 // Returns x to this many significant digits.
 pub fn to_digits(x: F64, count: Int) -> Text { written(x, exact => exact.rounded(count)) }
@@ -25,9 +26,11 @@ fn written(x: F64, round: pure fn(Numeral) -> Numeral) -> Text {
 // Returns every digit of |x|, which has to be finite. There are at most 767.
 fn exact_size(x: F64) -> Numeral {
   if x == 0 { return zero }
-  (fraction, exponent) = x.abs().frexp()
-  mantissa = big.Nat.from_u64(u64(fraction.ldexp(53)))
-  shift = exponent - 53
+
+  // |x| is mantissa * 2^shift. A subnormal number has no hidden bit.
+  (biased_exponent, fraction) = (Int((x.bits() >> 52) & 0x7ff), x.bits() % hidden_bit)
+  mantissa = big.Nat.from_u64(if biased_exponent == 0 { fraction } else { hidden_bit + fraction })
+  shift = max(biased_exponent, 1) - 1075
 
   // Halving is the same as multiplying by 5 and moving the point.
   scaled = if shift >= 0 {
