@@ -39,12 +39,4 @@
   ignores that sign, and a NaN equals nothing.
 - `roots` goes counterclockwise from the principal root. A degree has to be at least 1.
 - `from_polar` takes a negative magnitude, which points the opposite way.
-- In degrees, whole turns drop out exactly, a multiple of 90 lands on an axis, and a number on an
-  axis or a diagonal has a multiple of 45 as its angle. The rest is as for radians.
-- Text is read in rectangular or polar form, to the nearest floats. Anything else is refused as
-  empty, malformed or too large, and it's only too large if all of it is well formed.
-- A number is written in either form to a chosen precision, rounded from the float's exact value
-  with ties away from zero. Every zero keeps its sign.
-- A number with signed integer parts is written as `3-4i`, and read from any rectangular form whose
-  numbers are plain digits. An unbounded part may have any number of them.
 - A zero magnitude at -Infinity degrees is 0-0i, by rule 9, where `from_polar` gives 0+0i.

@@ -2,6 +2,7 @@
 
 Complex numbers for Stet: arithmetic over any numeric type, and for floats also division, polar
 form, powers, roots and the elementary functions, with C's branch cuts and no needless overflow.
+It reads and writes them as engineers do, with phasors in degrees.
 
 Add it to a project with `stet add DIR you/complex`, where DIR is this folder.
 
@@ -16,6 +17,10 @@ fn main() {
 
   exact = ComplexOver(3, 4).mul(ComplexOver(1, -2))
   Console.print("{exact.re} {exact.im}")          // 11 -2
+
+  amps = Complex<F64>.parse("230∠-120°") / Complex<F64>.parse("30 + j40")
+  Console.print(amps.polar_text(4, 1))            // 4.6∠-173.1°
+  Console.print(amps.rectangular_text(4, :j))     // -4.567-0.5502j
 }
 ```
 
@@ -31,6 +36,8 @@ its own. Build it with `stet build demo/main.stet -o demo-program`.
 |-|-|
 | Arithmetic | `+ - * /` with complex or real numbers, `conj`, `reciprocal` |
 | Polar form | `abs`, `arg`, `to_polar`, `Complex.from_polar(magnitude, angle)` |
+| Polar form in degrees | `arg_degrees`, `Complex.from_polar_degrees(magnitude, angle)` |
+| Text | `Complex<F64>.parse(text)`, `rectangular_text(digits, unit)`, `polar_text(digits, places)` |
 | Powers | `powi(whole)`, `powf(real)`, `pow(complex)` |
 | Roots | `sqrt`, `root(degree)`, and `roots(degree)` for all of them |
 | Elementary functions | `exp`, `ln`, `sin`, `cos`, `tan`, `sinh`, `cosh`, `tanh` |
@@ -42,6 +49,58 @@ its own. Build it with `stet build demo/main.stet -o demo-program`.
 integer, a `big.Integer`, a float, or any type of yours with a line for `Arithmetic`, such as a
 fraction. For another package's number, wrap it in a type of yours. It's as exact as T is. A
 fixed-size integer panics if any step overflows, even if the result would fit.
+
+## Degrees
+
+`from_polar_degrees` and `arg_degrees` treat negative magnitudes and special values as `from_polar`
+and `arg` do, and they're exact where radians can't be.
+
+- Whole turns drop out, however large the angle. 1e22° is 280°.
+- A multiple of 90° lands on an axis. With a positive magnitude, an imaginary zero has the angle's
+  sign and a real zero is positive. So 230 at 90° is 0+230i, and 4 at -180° is -4-0i.
+- A number on an axis or a diagonal has a multiple of 45 as its angle.
+
+## Reading
+
+`Complex<F64>.parse(text)` and `Complex<F32>.parse(text)` read either form. What a `Complex` prints
+as reads back as the very same number, down to the sign of a zero.
+
+| Form | Examples | |
+|-|-|-|
+| Rectangular | `3`, `-4i`, `3+4i`, `30 + j40`, `3-i` | A real part, an imaginary part, or both in that order. A missing part is 0.0. The unit is `i` or `j`, after its number, before it, or alone for 1 |
+| Polar | `230∠-120°`, `4 @ -180` | A magnitude, `∠` or `@`, an angle in degrees and an optional `°`. The two floats go to `from_polar_degrees` |
+
+- A number is `Infinity`, `NaN`, or a decimal with an optional exponent, such as `2`, `.5`, `5.`,
+  `1e-7` or `1.5E+3`. The first number may have a sign, and so may an angle.
+- Spaces may be at either end, and around the sign or symbol that joins the two numbers. A tab or a
+  line break isn't a space.
+- Each number becomes the nearest float of that size. One that's too small is a zero of its sign.
+
+Anything else fails with a `ParseError`. That's `:empty` for nothing but spaces, `:too_large` if the
+whole text is well formed but a number doesn't fit its type, and otherwise `:malformed`.
+
+## Writing
+
+`"{z}"` has the fewest digits that identify each part. To choose the precision, use these.
+
+| Call | Example | |
+|-|-|-|
+| `rectangular_text(digits, unit)` | `-4.567-0.5502j` | Each part to 1 to 17 significant digits. The unit is `:j`, or `:i` if it's left out |
+| `polar_text(digits, places)` | `4.6∠-173.1°` | `abs()` to 1 to 17 significant digits, and `arg_degrees()` to 0 to 15 decimal places |
+
+Both round from a float's exact value, with ties away from zero, and drop zeros that end a fraction.
+The rounded value is laid out as a float prints, with an exponent only below 1e-6 or from 1e21 up.
+Every zero keeps its sign, so 5-1e-9i to two places is `5∠-0°`. The polar form's two floats are of
+the number's own size, so a magnitude that's too large for that is written as `Infinity`.
+
+## Whole numbers as text
+
+If T is a signed integer or a `big.Integer`, `ComplexOver<T>` also has `rectangular_text()`, which
+gives `3-4i`, and `ComplexOver<T>.parse(text)`. That reads any rectangular form whose numbers are
+plain digits, and a part that doesn't fit is `:too_large`. Generic code asks for `T: Whole`.
+
+A `big.Integer` may have any number of digits, so that whatever is written reads back. A million of
+them take about a tenth of a second to read.
 
 ## Branch cuts
 
@@ -61,6 +120,7 @@ would get from just beside the first axis. So the real cube root of -8 + 0i is -
 | Function | Cut | Principal value |
 |-|-|-|
 | `arg` | real axis below 0 | from -π to π |
+| `arg_degrees` | real axis below 0 | from -180 to 180 |
 | `ln` | real axis below 0 | im from -π to π |
 | `sqrt` | real axis below 0 | re ≥ 0 |
 | `root(n)` | real axis below 0 | angle from -π/n to π/n |
@@ -99,7 +159,7 @@ largest float may overflow. An F32 result is the F64 result, rounded.
 | `*`, `/`, `root` | 5ε of the result's magnitude |
 | `powi(n)` | that, times \|n\| |
 | `powf(w)`, `pow(w)` | that, times 1 + \|w\| (1 + \|ln z\|) |
-| `abs`, `arg`, `from_polar`, `reciprocal`, `sqrt`, the elementary functions and their inverses | 5ε of each part |
+| `abs`, `arg`, `from_polar`, their forms in degrees, `reciprocal`, `sqrt`, the elementary functions and their inverses | 5ε of each part |
 
 A power's bound only holds while it's smaller than the result, which is so for any exponent up to
 1e12 in size. Past that point no digit may be right, and the result may even overflow or vanish.
@@ -121,6 +181,11 @@ proofs/, parts/wide_range.stet and parts/lemmas.stet.
   proved up to a degree of a million, and its list has to fit in memory.
 - In F32, `*`, `/`, `abs` and `arg` give the F64 result, rounded.
 - `roots(n)` returns n numbers, and the first is `root(n)`.
+- Opposite angles in degrees give conjugates, and conjugates have opposite angles, down to the sign
+  of zero, in F64 and F32. That leaves out an angle or an imaginary part that's NaN.
+- No text makes `parse` panic or loop forever, for floats or for any of the integers above, and no
+  float does that to `rectangular_text` or `polar_text`. Reading a `big.Integer` and writing a float
+  use `big`'s recursive code, and that it has enough stack is only tested.
 
 The prover can't see inside Stet's real functions, such as `hypot`, `atan2` and `ldexp`. So the
 following are proved for F64 alone, and assume the rules about those in parts/assumed.stet.
@@ -138,7 +203,7 @@ following are proved for F64 alone, and assume the rules about those in parts/as
   and can't overflow below half of the largest float. That comes straight from the real `hypot`.
 - Unless a part is NaN, `arg` and the imaginary part of `ln` are from -π to π and have the sign of
   z's imaginary part, even on the cut. They're at least π/2 in size left of the imaginary axis, and
-  at most that right of it.
+  at most that right of it. The same goes for `arg_degrees`, with 180 and 90.
 - For a finite number, each of the six inverse functions is in the range that the table of cuts
   gives, and the part that jumps across its cut has the sign of the side that z is on. For `acos`,
   it has the opposite sign, as in C.
@@ -159,7 +224,11 @@ following are proved for F64 alone, and assume the rules about those in parts/as
   inverses with glibc.
 - That every other F32 result is the F64 result, rounded.
 - `ComplexOver` with floats or fractions as parts.
+- What's exact in degrees, and which side of the cut `from_polar_degrees` takes.
+- Which texts are read, what they read as, what's written, and that a number reads back unchanged.
+  test/text.py compares reading and writing with an exact model.
+- That reading is quick. test/text.py reads texts of millions of characters.
 
-Neither script ever skips. tests/approved/ has a hash of the results that each reference last
-approved, and the results have to match it, even on a machine without mpmath or glibc. After a
+No script ever skips. tests/approved/ has a hash of the results that mpmath and glibc last
+approved, and the results have to match it, even on a machine without them. After a
 change that alters a result, run the script with `--approve` on a machine that has its reference.

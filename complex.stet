@@ -1,5 +1,5 @@
 // Complex numbers. A `Complex` has float parts, and a `ComplexOver` has parts of any numeric type.
-// README.md lists the branch cuts, the special values and the accuracy of each function.
+// README.md lists the branch cuts, the special values, the accuracy and the forms of text.
 //
 //     z = Complex(3.0, 4.0)
 //     w = z * z.conj() + 2 * complex.i
