@@ -27,6 +27,8 @@
 6. No float crashes my program, not even a zero, an infinity or a NaN.
 7. What I print the ordinary way, or write as whole numbers, reads back as the very same number,
    down to the sign of a zero. A NaN part comes back as a NaN.
+   - Ordinary printing is only read back for floats. A `ComplexOver` prints by its fields, and that
+     isn't read back. With whole numbers as its parts, its `rectangular_text()` is.
 8. No text crashes or hangs my program, whatever it holds.
 9. In degrees too, the sign of my zero picks the side of a cut, and opposite angles give conjugates.
 
