@@ -1,5 +1,11 @@
 # Notes
 
+## Open questions about the spec
+- **Should a part that's cleared as noise keep its sign?** The ticket only says that it becomes zero.
+  We kept the sign, by rule 5, or else clearing -4 - 1e-20i would turn its square root from -2i into
+  2i. The cost is that negative noise is written as `-0+230j`, or as `0∠180°` if both parts go.
+  Adding 0 + 0i to the result drops those signs.
+
 ## Rules that must always hold
 1. With integers or exact fractions, my sums, differences, products and conjugates are exact. They
    never wrap or round.
@@ -31,6 +37,8 @@
      isn't read back. With whole numbers as its parts, its `rectangular_text()` is.
 8. No text crashes or hangs my program, whatever it holds.
 9. In degrees too, the sign of my zero picks the side of a cut, and opposite angles give conjugates.
+10. When I clear noise, each part that I get back is either zero or exactly the part that I gave.
+11. Clearing a second time, with the same tolerance and floor, changes nothing.
 
 ## Other rules
 - There are two types, since Stet gives operators only to records of floats. Floats get `Complex`,
@@ -42,3 +50,7 @@
 - `roots` goes counterclockwise from the principal root. A degree has to be at least 1.
 - `from_polar` takes a negative magnitude, which points the opposite way.
 - A zero magnitude at -Infinity degrees is 0-0i, by rule 9, where `from_polar` gives 0+0i.
+- Noise is only cleared when I ask. A part goes if its size is less than the tolerance times the
+  magnitude, give or take a rounding error, or is less than the floor, exactly. Both parts are judged
+  against the number as it was given. A tolerance or a floor that's zero, negative or NaN clears
+  nothing, and a number with an infinite or NaN part is unchanged.
