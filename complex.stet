@@ -7,7 +7,7 @@
 pub module
 
 part parts/any_number, parts/arithmetic, parts/polar, parts/roots, parts/exponential
-part parts/trigonometry, parts/inverses, parts/powers, parts/degrees
+part parts/trigonometry, parts/inverses, parts/powers, parts/degrees, parts/noise
 part parts/reading, parts/writing, parts/whole
 part proofs/square_root, proofs/cuts, proofs/overflow
 
