@@ -1,6 +1,7 @@
+import big
 import complex { Complex }
 import math { pi }
-import ./helpers { c, inf, is_same, nan }
+import ./helpers { c, edges, inf, is_same, largest, nan, samples, scaled, smallest }
 
 fn is_kept(z: Complex, tolerance: F64, floor: F64 = 0) -> Bool {
   is_same(z.without_noise(tolerance, floor), z)
@@ -61,4 +62,73 @@ test "a cleared part stays on its side of a cut" {
 test "adding zero drops the signs of cleared parts" {
   quiet = c(-3e-14, -3e-14).without_noise(1e-12, floor: 1e-9)
   expect "{quiet}" == "-0-0i" and (quiet + c(0, 0)).polar_text(4, 1) == "0∠0°"
+}
+
+test "nothing overflows or vanishes on the way to the comparison" {
+  exponent = each(-1074, -600, 600, 1021)
+  z = scaled(c(6, 7), exponent)
+  expect is_kept(z, 0.65)
+  expect is_same(z.without_noise(0.651), c(0, z.im)) and z.without_noise(0.76).is_zero()
+}
+
+test "the ends of the range, as parts and as tolerances" {
+  expect is_kept(c(largest, largest), 0.7) and c(largest, -largest).without_noise(inf).is_zero()
+  expect is_same(c(largest, smallest).without_noise(smallest), c(largest, 0))
+  expect is_same(c(1.25, smallest).without_noise(smallest), c(1.25, 0))
+  expect is_kept(c(0.75, smallest), smallest)
+  expect "{Complex<F32>(3e38, 3e38).without_noise(1e-6)}" == "3e+38+3e+38i"
+}
+
+// Returns (x * 2^1074)^2, which is a whole number for any finite x.
+fn exact_square(x: F64) -> big.Integer {
+  (fraction, exponent) = x.abs().frexp()
+  digits = big.Integer.from_float(fraction.ldexp(53)) else panic("x is finite")
+  digits.shl(exponent + 1074).shr(53).pow(2)
+}
+
+// The ticket's rule for one part, in exact arithmetic. It allows either answer if the size is
+// within 4 epsilons of the tolerance times the magnitude, which is 2^-49 of its square.
+fn is_allowed(given: F64, got: F64, z: Complex, tolerance: F64, floor: F64) -> Bool {
+  (is_same_part, is_zero) = (got.bits() == given.bits(), got.bits() == (0.0).copysign(given).bits())
+  if not z.is_finite() { return is_same_part }
+  if given.abs() < floor or tolerance == inf { return is_zero }
+  if tolerance.is_nan() or tolerance <= 0 { return is_same_part }
+
+  limit = exact_square(tolerance).mul(exact_square(z.re).add(exact_square(z.im)))
+  excess = exact_square(given).shl(2 * 1074).sub(limit)
+  if excess.abs().shl(49).compare(limit) <= 0 { return is_same_part or is_zero }
+  if excess.sign() < 0 { is_zero } else { is_same_part }
+}
+
+fn expect_the_rules<T: Float + Ordered>(z: Complex<T>, tolerance: T, floor: T) {
+  quiet = z.without_noise(tolerance, floor)
+  (given, got) = (z.to_f64(), quiet.to_f64())
+  expect is_allowed(given.re, got.re, given, F64(tolerance), F64(floor))
+  expect is_allowed(given.im, got.im, given, F64(tolerance), F64(floor))
+  expect is_same(quiet.without_noise(tolerance, floor).to_f64(), got)
+}
+
+test "clearing matches an exact model on the edges" {
+  floor = each(0.0, smallest, 1.0, inf, -2.0, nan)
+  for z in edges.flat_map(re => edges.map(im => c(re, im))) {
+    for tolerance in edges {
+      expect_the_rules(z, tolerance, floor)
+      expect_the_rules(Complex<F32>.nearest(z), F32(tolerance), F32(floor))
+    }
+  }
+}
+
+// Tries limits at each part's own size, and just to either side of it.
+fn expect_the_rules_near_limits<T: Float + Ordered>(z: Complex<T>) {
+  for size in [F64(z.re.abs()), F64(z.im.abs())] {
+    for nudge in [1 - 1e-7, 1 - 2e-15, 1, 1 + 2e-15, 1 + 1e-7] {
+      expect_the_rules(z, T(size / z.to_f64().abs() * nudge), 0)
+      expect_the_rules(z, T(1e-12), T(size * nudge))
+    }
+  }
+}
+
+test "clearing matches an exact model beside the tolerance and the floor" (seed: u64) {
+  for z in samples(seed, 2) + samples(seed, 1074) { expect_the_rules_near_limits(z) }
+  for z in samples(seed, 140) { expect_the_rules_near_limits(Complex<F32>.nearest(z)) }
 }
