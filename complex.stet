@@ -9,7 +9,7 @@ pub module
 part parts/any_number, parts/arithmetic, parts/polar, parts/roots, parts/exponential
 part parts/trigonometry, parts/inverses, parts/powers, parts/degrees, parts/noise
 part parts/reading, parts/writing, parts/whole
-part proofs/square_root, proofs/cuts, proofs/overflow
+part proofs/square_root, proofs/cuts, proofs/overflow, proofs/noise
 
 import big
 import math { pi }

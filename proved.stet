@@ -355,6 +355,7 @@ fn use_floats<T: Float + Ordered>(z: Complex<T>, w: Complex<T>, n: Int, degree: 
   _ = (w.re + z, z + w.re, w.re - z, z - w.re, w.re * z, z * w.re, w.re / z, z / w.re)
   _ = (z.abs(), z.arg(), z.to_polar(), Complex.from_polar(z.re, z.im))
   _ = (z.arg_degrees(), Complex.from_polar_degrees(z.re, z.im))
+  _ = z.without_noise(w.re, w.im)
   _ = (z.sqrt(), z.root(degree), z.powi(n), z.powf(w.re), z.pow(w), z.exp(), z.ln())
   _ = (z.sin(), z.cos(), z.tan(), z.sinh(), z.cosh(), z.tanh())
   _ = (z.asin(), z.acos(), z.atan(), z.asinh(), z.acosh(), z.atanh())
@@ -455,4 +456,78 @@ pub proof fn degrees_are_principal(z: Complex) {
   claim z.arg_degrees().abs() <= 180 and has_sign(z.arg_degrees(), has_minus_sign(z.im))
   claim if z.re < 0 { z.arg_degrees().abs() >= 90 }
   claim if z.re > 0 { z.arg_degrees().abs() <= 90 }
+}
+
+// What clearing may do to one part of a finite number. It never takes it across a cut.
+spec fn is_kept_or_cleared<T: Float + Ordered>(given: T, got: T, tolerance: T, floor: T) -> Bool {
+  (identical(got, given) or got == 0)
+    and has_minus_sign(F64(got)) == has_minus_sign(F64(given))
+    and if given.abs() < floor { got == 0 } else { tolerance > 0 or identical(got, given) }
+}
+
+spec fn only_clears<T: Float + Ordered>(z: Complex<T>, tolerance: T, floor: T) -> Bool {
+  quiet = z.without_noise(tolerance, floor)
+  if not z.is_finite() { return identical(quiet, z) }
+  is_kept_or_cleared(z.re, quiet.re, tolerance, floor)
+    and is_kept_or_cleared(z.im, quiet.im, tolerance, floor)
+}
+
+pub proof fn clearing_only_clears(z: Complex<F64>, tolerance: F64, floor: F64) {
+  spec quiet = z.without_noise(tolerance, floor)
+
+  claim only_clears(z, tolerance, floor)
+  claim identical(z.conj().without_noise(tolerance, floor), quiet.conj())
+
+  prove identical((-z.im).abs(), z.im.abs())
+  prove if z.is_finite() { identical(-z.im * 0, -(z.im * 0)) }
+}
+
+pub proof fn clearing_only_clears_in_f32(z: Complex<F32>, tolerance: F32, floor: F32) {
+  spec quiet = z.without_noise(tolerance, floor)
+
+  claim only_clears(z, tolerance, floor)
+  claim identical(z.conj().without_noise(tolerance, floor), quiet.conj())
+
+  prove identical((-z.im).abs(), z.im.abs())
+  prove if z.is_finite() { identical(-z.im * 0, -(z.im * 0)) }
+}
+
+pub proof fn clearing_again_changes_nothing(z: Complex<F64>, tolerance: F64, floor: F64) {
+  spec quiet = z.without_noise(tolerance, floor)
+
+  claim identical(quiet.without_noise(tolerance, floor), quiet)
+
+  if not z.is_finite() { return }
+  prove quiet.is_finite()
+  prove identical(quiet.re, z.re) or quiet.re == 0
+  prove identical(quiet.im, z.im) or quiet.im == 0
+  prove if quiet.re == 0 { identical(quiet.re * 0, quiet.re) }
+  prove if quiet.im == 0 { identical(quiet.im * 0, quiet.im) }
+  prove identical(quiet.without_noise(tolerance, floor).re, quiet.re)
+  prove identical(quiet.without_noise(tolerance, floor).im, quiet.im)
+}
+
+pub proof fn clearing_again_changes_nothing_in_f32(z: Complex<F32>, tolerance: F32, floor: F32) {
+  spec quiet = z.without_noise(tolerance, floor)
+
+  claim identical(quiet.without_noise(tolerance, floor), quiet)
+
+  if not z.is_finite() { return }
+  prove quiet.is_finite()
+  prove identical(quiet.re, z.re) or quiet.re == 0
+  prove identical(quiet.im, z.im) or quiet.im == 0
+  prove if quiet.re == 0 { identical(quiet.re * 0, quiet.re) }
+  prove if quiet.im == 0 { identical(quiet.im * 0, quiet.im) }
+  prove identical(quiet.without_noise(tolerance, floor).re, quiet.re)
+  prove identical(quiet.without_noise(tolerance, floor).im, quiet.im)
+}
+
+// The harm would be to lose a real signal, and take it for noise.
+pub proof fn clearing_keeps_the_signal(z: Complex, tolerance: F64, floor: F64) {
+  spec quiet = z.without_noise(tolerance, floor)
+
+  require tolerance <= 0.7
+
+  claim if z.re.abs() >= z.im.abs() and z.re.abs() >= floor { identical(quiet.re, z.re) }
+  claim if z.im.abs() >= z.re.abs() and z.im.abs() >= floor { identical(quiet.im, z.im) }
 }

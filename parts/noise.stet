@@ -25,6 +25,9 @@ fn cleared<T: Float + Ordered>(value: T, other: T, tolerance: T, floor: T) -> T 
 // Whether size < tolerance * hypot(size, other_size). That magnitude could overflow, and that
 // product could vanish, so both sides are measured in units of the larger part.
 fn is_negligible(size: F64, other_size: F64, tolerance: F64) -> Bool {
+  claim if are_sizes(size, other_size) { is_sound_verdict(size, other_size, tolerance, result) }
+
+  proof ratios_are_bounded(size, other_size, tolerance)
   if size == 0 or not (tolerance > 0) { return false }
 
   // Beside a part that's this much smaller, the other is the whole magnitude.
