@@ -531,3 +531,26 @@ pub proof fn clearing_keeps_the_signal(z: Complex, tolerance: F64, floor: F64) {
   claim if z.re.abs() >= z.im.abs() and z.re.abs() >= floor { identical(quiet.re, z.re) }
   claim if z.im.abs() >= z.re.abs() and z.im.abs() >= floor { identical(quiet.im, z.im) }
 }
+
+// Those would all hold if the tolerance were ignored. This says when it clears a part.
+spec fn is_judged_fairly(given: F64, got: F64, z: Complex, tolerance: F64) -> Bool {
+  limit = tolerance * (z.re * z.re + z.im * z.im).sqrt()
+  if got == 0 {
+    given.abs() <= 1.00000000000001 * limit
+  } else {
+    given.abs() >= 0.99999999999999 * limit
+  }
+}
+
+pub proof fn clearing_follows_the_tolerance(z: Complex, tolerance: F64) {
+  spec quiet = z.without_noise(tolerance)
+
+  require 1e-18 <= max(z.re.abs(), z.im.abs()) <= 1e18, z.is_finite(), 1e-18 <= tolerance <= 1
+
+  claim is_judged_fairly(z.re, quiet.re, z, tolerance)
+    and is_judged_fairly(z.im, quiet.im, z, tolerance)
+
+  complex.part_follows_tolerance(z.re, z.im, tolerance)
+  complex.part_follows_tolerance(z.im, z.re, tolerance)
+  prove identical(z.re * z.re + z.im * z.im, z.im * z.im + z.re * z.re)
+}

@@ -36,3 +36,77 @@ proof fn ratios_are_bounded(size: F64, other_size: F64, tolerance: F64) {
   prove if other_size == 0 { slope == 0 and stretch == 1 }
   if 0 < tolerance <= 0.7 { lemmas.quotient_grows(size, 1, size, tolerance) }
 }
+
+internal proof fn part_follows_tolerance(value: F64, other: F64, tolerance: F64) {
+  spec limit = tolerance * (value * value + other * other).sqrt()
+
+  require value.abs() <= 1e18, other.abs() <= 1e18, max(value.abs(), other.abs()) >= 1e-18
+  require 1e-18 <= tolerance <= 1
+
+  claim if cleared(value, other, tolerance, 0) == 0 {
+    value.abs() <= 1.00000000000001 * limit
+  } else {
+    value.abs() >= 0.99999999999999 * limit
+  }
+
+  verdict_is_near(value.abs(), other.abs(), tolerance)
+  square_ignores_sign(value)
+  square_ignores_sign(other)
+}
+
+proof fn square_ignores_sign(x: F64) {
+  require x.is_finite()
+
+  claim identical(x.abs() * x.abs(), x * x)
+
+  prove identical(x * x, (-x) * (-x))
+  prove identical(x.abs(), x) or identical(x.abs(), -x)
+}
+
+proof fn verdict_is_near(size: F64, other_size: F64, tolerance: F64) {
+  spec magnitude = (size * size + other_size * other_size).sqrt()
+
+  require 0 <= size <= 1e18, 0 <= other_size <= 1e18, max(size, other_size) >= 1e-18
+  require 1e-18 <= tolerance <= 1
+
+  claim if is_negligible(size, other_size, tolerance) or size == 0 {
+    size <= 1.00000000000001 * (tolerance * magnitude)
+  } else {
+    size >= 0.99999999999999 * (tolerance * magnitude)
+  }
+
+  spec (larger, smaller) = (max(size, other_size), min(size, other_size))
+  spec stretch = (1 + (smaller / larger) * (smaller / larger)).sqrt()
+  stretch_gives_magnitude(larger, smaller)
+  prove magnitude == (larger * larger + smaller * smaller).sqrt()
+  units_cancel(size, larger, stretch, magnitude, tolerance)
+}
+
+proof fn stretch_gives_magnitude(larger: F64, smaller: F64) {
+  spec slope = smaller / larger
+  spec stretch = (1 + slope * slope).sqrt()
+  spec magnitude = (larger * larger + smaller * smaller).sqrt()
+
+  require 0 <= smaller <= larger, 1e-18 <= larger <= 1e18
+
+  claim 1 <= stretch <= 2
+    and (magnitude / larger - stretch).abs() <= 3e-15
+    and 1e-19 <= magnitude <= 2e18
+
+  prove 0 <= slope <= 1.01
+  prove 0.9 <= magnitude / larger <= 1.5
+  prove ((magnitude / larger) * (magnitude / larger) - (1 + slope * slope)).abs() <= 3e-15
+}
+
+proof fn units_cancel(size: F64, larger: F64, stretch: F64, magnitude: F64, tolerance: F64) {
+  require 0 <= size <= larger, 1e-18 <= larger <= 1e18, 1 <= stretch <= 2, 1e-18 <= tolerance <= 1
+  require 1e-19 <= magnitude <= 2e18, (magnitude / larger - stretch).abs() <= 3e-15
+
+  claim if size / larger < tolerance * stretch {
+    size <= 1.00000000000001 * (tolerance * magnitude)
+  }
+
+  claim if size / larger >= tolerance * stretch {
+    size >= 0.99999999999999 * (tolerance * magnitude)
+  }
+}
