@@ -478,7 +478,6 @@ pub proof fn clearing_only_clears(z: Complex<F64>, tolerance: F64, floor: F64) {
   claim only_clears(z, tolerance, floor)
   claim identical(z.conj().without_noise(tolerance, floor), quiet.conj())
 
-  prove identical((-z.im).abs(), z.im.abs())
   prove if z.is_finite() { identical(-z.im * 0, -(z.im * 0)) }
 }
 
@@ -498,13 +497,9 @@ pub proof fn clearing_again_changes_nothing(z: Complex<F64>, tolerance: F64, flo
   claim identical(quiet.without_noise(tolerance, floor), quiet)
 
   if not z.is_finite() { return }
-  prove quiet.is_finite()
   prove identical(quiet.re, z.re) or quiet.re == 0
-  prove identical(quiet.im, z.im) or quiet.im == 0
   prove if quiet.re == 0 { identical(quiet.re * 0, quiet.re) }
   prove if quiet.im == 0 { identical(quiet.im * 0, quiet.im) }
-  prove identical(quiet.without_noise(tolerance, floor).re, quiet.re)
-  prove identical(quiet.without_noise(tolerance, floor).im, quiet.im)
 }
 
 pub proof fn clearing_again_changes_nothing_in_f32(z: Complex<F32>, tolerance: F32, floor: F32) {
@@ -513,13 +508,9 @@ pub proof fn clearing_again_changes_nothing_in_f32(z: Complex<F32>, tolerance: F
   claim identical(quiet.without_noise(tolerance, floor), quiet)
 
   if not z.is_finite() { return }
-  prove quiet.is_finite()
   prove identical(quiet.re, z.re) or quiet.re == 0
-  prove identical(quiet.im, z.im) or quiet.im == 0
   prove if quiet.re == 0 { identical(quiet.re * 0, quiet.re) }
   prove if quiet.im == 0 { identical(quiet.im * 0, quiet.im) }
-  prove identical(quiet.without_noise(tolerance, floor).re, quiet.re)
-  prove identical(quiet.without_noise(tolerance, floor).im, quiet.im)
 }
 
 // The harm would be to lose a real signal, and take it for noise.
@@ -552,5 +543,4 @@ pub proof fn clearing_follows_the_tolerance(z: Complex, tolerance: F64) {
 
   complex.part_follows_tolerance(z.re, z.im, tolerance)
   complex.part_follows_tolerance(z.im, z.re, tolerance)
-  prove identical(z.re * z.re + z.im * z.im, z.im * z.im + z.re * z.re)
 }

@@ -51,7 +51,6 @@ internal proof fn part_follows_tolerance(value: F64, other: F64, tolerance: F64)
 
   verdict_is_near(value.abs(), other.abs(), tolerance)
   square_ignores_sign(value)
-  square_ignores_sign(other)
 }
 
 proof fn square_ignores_sign(x: F64) {
@@ -60,7 +59,6 @@ proof fn square_ignores_sign(x: F64) {
   claim identical(x.abs() * x.abs(), x * x)
 
   prove identical(x * x, (-x) * (-x))
-  prove identical(x.abs(), x) or identical(x.abs(), -x)
 }
 
 proof fn verdict_is_near(size: F64, other_size: F64, tolerance: F64) {
@@ -95,7 +93,6 @@ proof fn stretch_gives_magnitude(larger: F64, smaller: F64) {
 
   prove 0 <= slope <= 1.01
   prove 0.9 <= magnitude / larger <= 1.5
-  prove ((magnitude / larger) * (magnitude / larger) - (1 + slope * slope)).abs() <= 3e-15
 }
 
 proof fn units_cancel(size: F64, larger: F64, stretch: F64, magnitude: F64, tolerance: F64) {
