@@ -38,6 +38,7 @@ its own. Build it with `stet build demo/main.stet -o demo-program`.
 | Polar form | `abs`, `arg`, `to_polar`, `Complex.from_polar(magnitude, angle)` |
 | Polar form in degrees | `arg_degrees`, `Complex.from_polar_degrees(magnitude, angle)` |
 | Text | `Complex<F64>.parse(text)`, `rectangular_text(digits, unit)`, `polar_text(digits, places)` |
+| Rounding noise | `without_noise(tolerance, floor)` |
 | Powers | `powi(whole)`, `powf(real)`, `pow(complex)` |
 | Roots | `sqrt`, `root(degree)`, and `roots(degree)` for all of them |
 | Elementary functions | `exp`, `ln`, `sin`, `cos`, `tan`, `sinh`, `cosh`, `tanh` |
@@ -63,7 +64,8 @@ and `arg` do, and they're exact where radians can't be.
 ## Reading
 
 `Complex<F64>.parse(text)` and `Complex<F32>.parse(text)` read either form. What a `Complex` prints
-as reads back as the very same number, down to the sign of a zero.
+as reads back as the very same number, down to the sign of a zero. Ordinary printing is only read
+back for these floats, since a `ComplexOver` prints by its fields.
 
 | Form | Examples | |
 |-|-|-|
@@ -92,6 +94,40 @@ Both round from a float's exact value, with ties away from zero, and drop zeros 
 The rounded value is laid out as a float prints, with an exponent only below 1e-6 or from 1e21 up.
 Every zero keeps its sign, so 5-1e-9i to two places is `5∠-0°`. The polar form's two floats are of
 the number's own size, so a magnitude that's too large for that is written as `Infinity`.
+
+## Clearing noise
+
+Rounding can leave a tiny part where you expect zero, and fewer digits don't hide it, since each
+part keeps its own. `without_noise(tolerance, floor)` returns the number with such parts set to
+zero, to write or to go on calculating with. Nothing else clears them.
+
+```stet
+import math { pi }
+import you/complex { Complex }
+
+fn main() {
+  volts = Complex.from_polar(230.0, pi / 2)
+  Console.print(volts.rectangular_text(4, :j))                       // 1.408e-14+230j
+  Console.print(volts.without_noise(1e-12).rectangular_text(4, :j))  // 0+230j
+
+  // A sum that should be zero is all noise, so it takes a floor.
+  var sum = Complex(0.0, 0.0)
+  for angle in [0.0, -120.0, 120.0] { sum += Complex.from_polar_degrees(230.0, angle) }
+  Console.print(sum.without_noise(1e-12, floor: 1e-9).polar_text(4, 1))  // 0∠0°
+}
+```
+
+- A part becomes zero if its size is less than the tolerance times the number's magnitude, even if
+  that magnitude is too large for a float. This comparison may be off by a rounding error.
+- It also becomes zero if its size is less than the floor, which is 0 if it's left out. This
+  comparison is exact, so a part that equals the floor stays.
+- Both parts are judged against the number as it was given, and both may go. A part that stays is
+  exactly as it was, and clearing again with the same tolerance and floor changes nothing.
+- A tolerance or a floor that's zero, negative or NaN clears nothing, and the other still applies.
+  A number with an infinite or NaN part is unchanged.
+- A cleared part keeps its sign, so the number stays on its side of a cut. -4-1e-20i becomes -4-0i,
+  whose square root is still 0-2i. So negative noise is written as `-0+230j`, or as `0∠180°` if both
+  parts go. Adding `Complex(0.0, 0.0)` to the result drops the signs of its zeros.
 
 ## Whole numbers as text
 
@@ -186,6 +222,12 @@ proofs/, parts/wide_range.stet and parts/lemmas.stet.
 - No text makes `parse` panic or loop forever, for floats or for any of the integers above, and no
   float does that to `rectangular_text` or `polar_text`. Reading a `big.Integer` and writing a float
   use `big`'s recursive code, and that it has enough stack is only tested.
+- In F64 and F32, `without_noise` gives each part back exactly or as a zero of its sign, a second
+  clearing changes nothing, and conjugates stay conjugates. A number that isn't finite is unchanged.
+  In any other, a part under the floor goes, and the rest stay unless the tolerance is positive.
+- In F64, a tolerance up to 0.7 never clears the larger part. With no floor, the tolerance's
+  comparison is right to within about 1e-14 of its limit, if the larger part is from 1e-18 to 1e18
+  in size and the tolerance is from 1e-18 to 1.
 
 The prover can't see inside Stet's real functions, such as `hypot`, `atan2` and `ldexp`. So the
 following are proved for F64 alone, and assume the rules about those in parts/assumed.stet.
@@ -227,6 +269,8 @@ following are proved for F64 alone, and assume the rules about those in parts/as
 - What's exact in degrees, and which side of the cut `from_polar_degrees` takes.
 - Which texts are read, what they read as, what's written, and that a number reads back unchanged.
   test/text.py compares reading and writing with an exact model.
+- Which parts a tolerance clears in F32, together with a floor, or outside the range above.
+  tests/noise.tests compares that with an exact model over the whole range, to within 4ε.
 - That reading is quick. test/text.py reads texts of millions of characters.
 
 No script ever skips. tests/approved/ has a hash of the results that mpmath and glibc last
