@@ -205,9 +205,12 @@ A power's bound only holds while it's smaller than the result, which is so for a
 The claims are in proved.stet, apart from the one about the size of `roots`. Their steps are in
 proofs/, parts/wide_range.stet and parts/lemmas.stet.
 
-- With parts of any signed integer type or `big.Integer`, each `ComplexOver` operation that returns
-  is exact. They all return if the parts are no larger than 7 for i8, 127 for i16, 32,767 for i32,
-  two billion for Int or 9e18 for i128. With Int parts they also obey the usual laws of algebra.
+The proofs about F32 only cover operands that are F32 too. Stet also lets you use an F64 real number
+with a `Complex<F32>`, and rounds it to F32 first. So dividing by 1e-50 is dividing by zero.
+
+- With parts of any signed integer type or `big.Integer`, `ComplexOver`'s arithmetic is exact unless
+  it panics. It can't panic if the parts are no larger than 7 for i8, 127 for i16, 32,767 for i32,
+  two billion for Int or 9e18 for i128. With Int parts it also obeys the usual laws of algebra.
 - A function of a conjugate is the conjugate of the function, down to the sign of zero, unless the
   imaginary part is NaN. That covers `reciprocal`, `sqrt`, `root`, the powers, the elementary
   functions and their inverses, in F64 and F32. For `pow`, the exponent is conjugated too.
@@ -224,10 +227,12 @@ proofs/, parts/wide_range.stet and parts/lemmas.stet.
   use `big`'s recursive code, and that it has enough stack is only tested.
 - In F64 and F32, `without_noise` gives each part back exactly or as a zero of its sign, a second
   clearing changes nothing, and conjugates stay conjugates. A number that isn't finite is unchanged.
-  In any other, a part under the floor goes, and the rest stay unless the tolerance is positive.
-- In F64, a tolerance up to 0.7 never clears the larger part. With no floor, the tolerance's
-  comparison is right to within about 1e-14 of its limit, if the larger part is from 1e-18 to 1e18
-  in size and the tolerance is from 1e-18 to 1.
+- In a finite number of either size, a part under the floor is always cleared. Only a positive
+  tolerance can clear any other part.
+- In F64, a tolerance up to 0.7 never clears the larger part.
+- In F64 with no floor, a part is cleared if it's under the tolerance times the magnitude, and kept
+  if it isn't, give or take about one part in 1e14. That's proved if the larger part is from 1e-18
+  to 1e18 in size, and the tolerance is from 1e-18 to 1.
 
 The prover can't see inside Stet's real functions, such as `hypot`, `atan2` and `ldexp`. So the
 following are proved for F64 alone, and assume the rules about those in parts/assumed.stet.
@@ -264,7 +269,7 @@ following are proved for F64 alone, and assume the rules about those in parts/as
 - The round trips outside the range above, and their real error, which is a few ε.
 - The special values. test/special_values.py compares `sqrt`, the elementary functions and their
   inverses with glibc.
-- That every other F32 result is the F64 result, rounded.
+- That every other result from F32 operands is the F64 result, rounded.
 - `ComplexOver` with floats or fractions as parts.
 - What's exact in degrees, and which side of the cut `from_polar_degrees` takes.
 - Which texts are read, what they read as, what's written, and that a number reads back unchanged.
