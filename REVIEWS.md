@@ -55,3 +55,37 @@ i8, and that the finite 3e38+3e38i in F32 is written as `Infinity∠45°`.
   look-alike symbols, millions of leading zeros, and an integer of ten million digits.
 - A separate program that adds the package, with `*=` and `/=`, constants worked out at build time,
   and code that's generic over `Float` and `Smooth`.
+
+## 2027-01-06, at bfc736d
+
+This second review looked where the first didn't, and found no new bug. The one above isn't fixed.
+
+### For the owner to decide
+1. **A `ComplexOver` of floats overflows on the way to a product that fits.** With F32 parts,
+   2e19+8e18i times itself has a real part of `Infinity`, where `Complex<F32>` gives
+   3.36e38+3.2e38i. So does 1.4e154+6e153i in F64. SPEC.md allows that, since it's the parts' own
+   arithmetic. But README.md offers floats as parts, and rule 2 of NOTES.md makes no exception.
+2. **`math.sum` loses the side of the cut.** For z = -4-0i, `z + z` is -8-0i, but `math.sum([z, z])`
+   is -8+0i, so the square root turns from -2.83i to 2.83i. Even `math.sum([z])` is -4+0i. The
+   function is Stet's, but README.md suggests it with no warning.
+3. **`powi` and `powf` can put the same power on opposite sides of the cut.** For -1+i, `powi(68)`
+   is -17179869184-0i and `powf(68)` is -17179869183.99999+0i, whose square roots are about -131072i
+   and 131072i. README.md only says which side is taken for a base that's on an axis.
+
+The settled limits on a power's smaller part are as NOTES.md describes them. For example, `pow` gives
+(0.083+2.4e18i)^(1-5e-178i) a real part of about 147, and not 0.083.
+
+### What I tried, and found nothing else in
+- Every item of `roots`, against mpmath, for 102,401 roots with degrees up to 12 and near 1,000. The
+  order, the signs of zeros and the conjugates were all right, and the worst error was 1.9ε.
+- 49,411 powers and roots, a part at a time, against mpmath, with exponents up to 1e12. Powers with
+  infinite exponents.
+- 580,000 F32 calls of 29 operations, each of which gave exactly the F64 result, rounded. As many F64
+  calls gave the same results in a development build and an optimized one.
+- JavaScript and Wasm. The functions, writing and reading gave the same bits and texts as the native
+  build, for 30,000 pairs of numbers of each size. `stet test tests --js` and `--wasm` showed no wrong
+  answer, but each ran out of time in "division by zero, infinity and NaN".
+- 60,000 decimals that are on or beside a tie between two floats, with up to 3,000 digits, against
+  exact fractions. Exponents that cancel 20 million zeros. The limits of all six integer types.
+- A fraction type of my own, `z *= z` and `z /= z.re`, and Gaussian integers in a Set. Working out
+  (3+4i)^(2^22), writing its 5.9 million characters and reading them back took 2.5 seconds.
