@@ -16,6 +16,9 @@
      extra/ratio, has to be wrapped by its user.
 2. If my inputs are finite and the answer fits in a float, I get that answer. Nothing overflows or
    vanishes on the way to a magnitude, a product, a quotient or a function's value.
+   - A real operand of `+ - * /` counts as the nearest float of the number's own size. So for a
+     `Complex<F32>`, dividing by 1e-50 is dividing by zero, and 1e40 is infinite. For the right
+     answer, work in F64 and round last, as in `Complex<F32>.nearest(z.to_f64() / x)`.
    - This is about the number as a whole, and not each part. With an exponent that isn't real, `pow`
      can get a much smaller part wrong: (-1 + 1e-20i)^(0.5 + 1e-30i) has a real part of 6e-17, and
      not 5e-21. `powf` and the roots lose a part of z that's over 1e308 times smaller than the

@@ -31,6 +31,7 @@ its own. Build it with `stet build demo/main.stet -o demo-program`.
 
 **`Complex`** has F64 parts, and `Complex<F32>` has F32 parts. Write `Complex(3.0, 4.0)` or
 `Complex<F32>(3, 4)`. Code that's generic over `Float` or `Smooth`, such as `math.sum`, takes them.
+Before you use an F64 real number with a `Complex<F32>`, see [Accuracy](#accuracy).
 
 | For | Use |
 |-|-|
@@ -188,7 +189,7 @@ Nothing fails or panics on a float. Special values follow Annex G of the C stand
 
 These hold for all finite F64s, on the axes and the cuts too, where ε is 2^-52. A subnormal result
 counts as having the size of the smallest normal number, and one that's within its error of the
-largest float may overflow. An F32 result is the F64 result, rounded.
+largest float may overflow. An F32 result is the F64 result, rounded, if its operands are F32s.
 
 | Function | Error |
 |-|-|
@@ -200,13 +201,26 @@ largest float may overflow. An F32 result is the F64 result, rounded.
 A power's bound only holds while it's smaller than the result, which is so for any exponent up to
 1e12 in size. Past that point no digit may be right, and the result may even overflow or vanish.
 
+**A real operand of `+ - * /` counts as the nearest float of the number's own size.** Stet rounds an
+F64 to F32 before it meets a `Complex<F32>`, and takes a literal as an F64 first. So 1e-50 counts as
+0, 1e40 as infinity and 1.00000001 as 1, and 1e-44 is 2% off. For the right answer, with any of the
+operators and the real on either side, work in F64 and round last.
+
+```stet
+import you/complex { Complex }
+
+fn main() {
+  z = Complex<F32>(3e-30, 4e-30)
+  x: F64 = 1e40
+  Console.print("{z * x}")                                 // Infinity+Infinityi
+  Console.print("{Complex<F32>.nearest(z.to_f64() * x)}")  // 30000001000+40000000000i
+}
+```
+
 ## What's proved
 
 The claims are in proved.stet, apart from the one about the size of `roots`. Their steps are in
 proofs/, parts/wide_range.stet and parts/lemmas.stet.
-
-The proofs about F32 only cover operands that are F32 too. Stet also lets you use an F64 real number
-with a `Complex<F32>`, and rounds it to F32 first. So dividing by 1e-50 is dividing by zero.
 
 - With parts of any signed integer type or `big.Integer`, `ComplexOver`'s arithmetic is exact unless
   it panics. It can't panic if the parts are no larger than 7 for i8, 127 for i16, 32,767 for i32,
@@ -216,6 +230,8 @@ with a `Complex<F32>`, and rounds it to F32 first. So dividing by 1e-50 is divid
   functions and their inverses, in F64 and F32. For `pow`, the exponent is conjugated too.
 - `x + z`, `x - z`, `x * z`, the same with z first, and `z / x` work on each part alone, down to the
   sign of zero, for a real x.
+- With a `Complex<F32>`, an F64 on either side of `+ - * /` gives just what the nearest F32 would.
+  The other proofs about F32 are about operands that are F32s.
 - No float makes an operator or a mathematical function panic or loop forever. For `roots`, that's
   proved up to a degree of a million, and its list has to fit in memory.
 - In F32, `*`, `/`, `abs` and `arg` give the F64 result, rounded.

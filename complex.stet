@@ -21,7 +21,8 @@ import ./parts/syntax
 import ./parts/wide { Wide }
 
 // The number re + im * i, where T is F64 or F32. It has `+`, `-`, `*` and `/`, with a real number
-// on either side too.
+// on either side too. That counts as the nearest T, so for an F32 number and an F64 x, write
+// `Complex<F32>.nearest(z.to_f64() / x)` to keep x's range and digits.
 pub data Complex<T: Float + Ordered = F64> { re: T, im: T }
 pub Complex is vector (re as real)
 

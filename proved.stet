@@ -348,6 +348,16 @@ pub proof fn real_operands_keep_the_side_in_f32(x: F32, z: Complex<F32>) {
   claim identical(x / z, Complex<F32>(x, 0) / z)
 }
 
+// Stet rounds the operand before any of our code sees it, and README.md warns of that.
+pub proof fn f64_operands_count_as_the_nearest_f32(x: F64, z: Complex<F32>) {
+  spec near = F32(x)
+
+  claim identical(x + z, near + z) and identical(z + x, z + near)
+  claim identical(x - z, near - z) and identical(z - x, z - near)
+  claim identical(x * z, near * z) and identical(z * x, z * near)
+  claim identical(x / z, near / z) and identical(z / x, z / near)
+}
+
 // Calls everything that takes a float, apart from `roots`, whose list could outgrow memory.
 fn use_floats<T: Float + Ordered>(z: Complex<T>, w: Complex<T>, n: Int, degree: Degree) {
   _ = (z.is_zero(), z.is_finite(), z.is_infinite(), z.is_nan(), Complex<T>.nearest(z.to_f64()))

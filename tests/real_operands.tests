@@ -61,3 +61,30 @@ test "a real number over a complex one has the zeros of the textbook formula" {
   expect is_same(4 / c(2, side * 0), c(2, 0)) and is_same(-4 / c(2, side * 0), c(-2, 0))
   expect is_same(4 / c(side * 0, 2), c(0, -2)) and is_same(4 / c(side * 0, -2), c(side * 0, 2))
 }
+
+test "an F64 operand counts as the nearest F32" (seed: u64) {
+  z = Complex<F32>(3e-30, 4e-30)
+  for x in edges + [1e-50, 1e-44, 1e40] + samples(seed, 170).map(sample => sample.re) {
+    near = F32(x)
+    got = [z + x, x + z, z - x, x - z, z * x, x * z, z / x, x / z]
+    rounded = [z + near, near + z, z - near, near - z, z * near, near * z, z / near, near / z]
+    for at, value in got { expect is_same(value.to_f64(), rounded[at].to_f64()) }
+  }
+}
+
+fn is_close_in_f32(z: Complex<F32>, expected: Complex<F32>) -> Bool {
+  (z - expected).abs() <= F32.epsilon() * expected.abs()
+}
+
+test "an F64 operand keeps its range and its digits if the work is done in F64" {
+  (small, large) = (Complex<F32>(3e-30, 4e-30), Complex<F32>(3e30, 4e30))
+  expect is_close_in_f32(Complex<F32>.nearest(small.to_f64() / 1e-50), Complex<F32>(3e20, 4e20))
+  expect is_close_in_f32(Complex<F32>.nearest(small.to_f64() / 1e-44), Complex<F32>(3e14, 4e14))
+  expect is_close_in_f32(Complex<F32>.nearest(small.to_f64() * 1e40), Complex<F32>(3e10, 4e10))
+  expect is_close_in_f32(Complex<F32>.nearest(large.to_f64() / 1e40), Complex<F32>(3e-10, 4e-10))
+  expect is_close_in_f32(Complex<F32>.nearest(1e40 / large.to_f64()), Complex<F32>(1.2e9, -1.6e9))
+
+  sum = Complex<F32>.nearest(Complex<F32>(-3e38, 0).to_f64() + 4e38)
+  difference = Complex<F32>.nearest(Complex<F32>(1, 0).to_f64() - 1.00000001)
+  expect is_close_in_f32(sum, Complex<F32>(1e38, 0)) and difference == Complex<F32>(-1e-8, 0)
+}
