@@ -1,6 +1,7 @@
 // Whole powers of a number whose parts are equal in size, with each kind of exponent.
 import complex { Complex }
-import ./helpers { c, is_close, is_same }
+import random
+import ./helpers { c, is_close, is_same, largest, smallest }
 
 // Returns z^n with n as an integer, as a real and as a complex number with either zero.
 fn powers<T: Float + Ordered>(z: Complex<T>, n: Int) -> List<Complex> {
@@ -42,4 +43,54 @@ test "a real zero is positive" {
 test "a base that's off the diagonals has no part in that rule" {
   for power in powers(c(-2, -0.0), 3) { expect is_same(power, c(-8, -0.0)) }
   for power in powers(c(1, 2), 5) { expect is_same(power, c(41, -38)) }
+}
+
+// Returns the signs that the parts of z^n should have, by counting eighths of a turn. A part that's
+// exactly zero is that zero, and any other is 1 or -1.
+fn right_signs(z: Complex, n: Int) -> Complex {
+  eighths = (if z.re > 0 { 1 } else { 3 }) * (if z.im > 0 { 1 } else { -1 })
+  zero = if (z.im > 0) == (n > 0) { 0.0 } else { -0.0 }
+  compass = [c(1, zero), c(1, 1), c(0, 1), c(-1, 1), c(-1, zero), c(-1, -1), c(0, -1), c(1, -1)]
+  compass[(eighths * (n % 8)).floor_mod(8)]
+}
+
+// A part that overflows or underflows still has its sign.
+fn has_sign(part: F64, sign: F64) -> Bool {
+  not part.is_nan() and (part.bits() >> 63) == (sign.bits() >> 63) and (sign != 0 or part == 0)
+}
+
+// T has to hold the size and n exactly.
+fn expect_right_signs<T: Float + Ordered>(size: T, n: Int) {
+  for z in [
+    Complex(size, size),
+    Complex(-size, size),
+    Complex(-size, -size),
+    Complex(size, -size),
+  ] {
+    signs = right_signs(z.to_f64(), n)
+    for power in powers(z, n) {
+      expect has_sign(power.re, signs.re) and has_sign(power.im, signs.im)
+    }
+  }
+}
+
+test "each part of a small whole power has the right sign" {
+  size = each(smallest, 1e-200, 0.3, (0.5).sqrt(), 1.0, 3.0, 1e200, largest)
+  for n in -140..=140 {
+    if n != 0 { expect_right_signs(size, n) }
+  }
+}
+
+test "each part of any whole power has the right sign" (seed: u64) {
+  var rng = random.new(seed)
+  for _ in 0..20 {
+    (sign, fraction) = (2 * rng.below(2) - 1, 1 + rng.float())
+    n = sign * (1 + rng.below(1 << rng.below(25)))
+    for size in [(0.5).sqrt(), fraction, fraction.ldexp(rng.below(276) - 149)] {
+      expect_right_signs(size, n)
+      expect_right_signs(F32(size), n)
+    }
+
+    expect_right_signs(fraction.ldexp(rng.below(2098) - 1074), n)
+  }
 }
