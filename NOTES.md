@@ -5,6 +5,9 @@
   We kept the sign, by rule 5, or else clearing -4 - 1e-20i would turn its square root from -2i into
   2i. The cost is that negative noise is written as `-0+230j`, or as `0∠180°` if both parts go.
   Adding 0 + 0i to the result drops those signs.
+- **Does the rule for a diagonal's powers cover a part that underflows?** We took it to be about the
+  part that's exactly zero, since the input settles the other's sign. So (1e-200 + 1e-200i)^4, which
+  is -4e-800, is -0 + 0i, and its angle is still π.
 
 ## Rules that must always hold
 1. With integers or exact fractions, my sums, differences, products and conjugates are exact. They
@@ -30,7 +33,7 @@
    relative to its magnitude.
 4. I always get the principal value.
 5. On a branch cut, the sign of my zero picks the side. A function of a conjugate is the conjugate
-   of the function.
+   of the function, down to the sign of a zero.
    - `x / z`, for a real x, is `(x + 0i) / z`, and doesn't always keep the side: `(-1 / z).sqrt()` is
      the same for 2 + 0i and 2 - 0i. `x * z.reciprocal()` does keep it.
 6. No float crashes my program, not even a zero, an infinity or a NaN.
@@ -42,6 +45,8 @@
 9. In degrees too, the sign of my zero picks the side of a cut, and opposite angles give conjugates.
 10. When I clear noise, each part that I get back is either zero or exactly the part that I gave.
 11. Clearing a second time, with the same tolerance and floor, changes nothing.
+12. A whole power of a number on a diagonal is on the same side of a cut, however I give the
+    exponent. README.md says which side.
 
 ## Other rules
 - There are two types, since Stet gives operators only to records of floats. Floats get `Complex`,

@@ -154,6 +154,19 @@ When a root or a real power of a number on an axis lands on an axis, its zero ha
 would get from just beside the first axis. So the real cube root of -8 + 0i is -2 + 0i, that of
 -8 - 0i is -2 - 0i, and the negative fourth root of 16 + 0i is -2 - 0i.
 
+An even power of a number on a diagonal lands on an axis too, and has no zero to go by. So one rule
+covers a finite base whose parts are equal in size and not zero, raised to a whole number other
+than 0. When that power lies on an axis:
+
+- A real zero is positive.
+- An imaginary zero has the sign of the base's imaginary part if the exponent is positive, and the
+  opposite sign if it's negative.
+
+That holds in both float sizes, for `powi`, for `powf`, and for `pow` if the exponent's imaginary
+part is zero. So (1+i)^12 is -64+0i, (-1-i)^4 is -4-0i and (-1+i)^-4 is -0.25-0i. A part that only
+underflows to zero keeps its true sign, so (1e-200+1e-200i)^4 is -0+0i. The rule isn't for products,
+so `z * z * z * z` may be on the other side from `z.powi(4)`.
+
 | Function | Cut | Principal value |
 |-|-|-|
 | `arg` | real axis below 0 | from -π to π |
@@ -279,6 +292,8 @@ following are proved for F64 alone, and assume the rules about those in parts/as
   and on both sides of each cut.
 - The principal value and the side of the cut for `root`, `powf` and `pow`, and the rest of `roots`,
   including that the roots of a conjugate are the conjugates of the roots.
+- The rule for whole powers of a number on a diagonal. tests/diagonals.tests compares the signs of
+  both parts with an exact model.
 - That a product, a quotient or a magnitude doesn't overflow between the limits above and the
   largest float, and that a product or a quotient doesn't vanish on the way. Of the other functions,
   only `sqrt` is proved not to overflow.

@@ -37,8 +37,34 @@ fn upper_pow(z: Complex, exponent: Complex) -> Complex {
 
 fn upper_powf(z: Complex, exponent: F64) -> Complex {
   whole = exponent.to_int(-largest_multiplied_exponent, largest_multiplied_exponent)
-  if whole is some(n) and F64(n) == exponent { upper_powi(z, n) } else { polar_power(z, exponent) }
+  power = if whole is some(n) and F64(n) == exponent {
+    multiplied_power(z, n)
+  } else {
+    polar_power(z, exponent)
+  }
+
+  with_agreed_zero(power, z, exponent)
 }
+
+fn upper_powi(z: Complex, n: Int) -> Complex {
+  with_agreed_zero(multiplied_power(z, n), z, short_exponent(n))
+}
+
+// An even power of a number on a diagonal lands on an axis, and the base has no zero to say on
+// which side. So a real zero is positive, and an imaginary one has the exponent's sign. The base
+// has to be above the real axis.
+fn with_agreed_zero(power: Complex, base: Complex, exponent: F64) -> Complex {
+  if not is_on_diagonal(base) or exponent == 0 { return power }
+  rest = (exponent % 4).abs()
+  if rest == 0 { return Complex(power.re, (0.0).copysign(exponent)) }
+  if rest == 2 { Complex(0.0, power.im) } else { power }
+}
+
+fn is_on_diagonal(z: Complex) -> Bool { z.re.abs() == z.im.abs() and z.re != 0 and z.is_finite() }
+
+// Returns a small number with n's sign and its remainder by 8, which are all that set the direction
+// of a power of a number on an axis or a diagonal. A large n would lose that remainder as a float.
+fn short_exponent(n: Int) -> F64 { F64(n % 8 + 8 * n.sign()) }
 
 fn polar_power(z: Complex, exponent: F64) -> Complex {
   if z.is_nan() or exponent.is_nan() { return undefined }
@@ -54,13 +80,12 @@ fn polar_power(z: Complex, exponent: F64) -> Complex {
   stretched_by_exp(unit, exponent * ln_abs(z))
 }
 
-fn upper_powi(z: Complex, n: Int) -> Complex {
+fn multiplied_power(z: Complex, n: Int) -> Complex {
   if n == 0 { return one }
   if n == 1 { return z }
 
-  // These point along an axis or a diagonal, so only n's sign and its remainder by 8 matter. A
-  // large n would lose that remainder as a float.
-  if z.is_zero() or not z.is_finite() { return polar_power(z, F64(n % 8 + 8 * n.sign())) }
+  // These point along an axis or a diagonal, and their magnitude only depends on n's sign.
+  if z.is_zero() or not z.is_finite() { return polar_power(z, short_exponent(n)) }
 
   count = u64(i128(n).abs())
   ComplexOver { re, im } = repeated_product(ComplexOver(z.re, z.im), count)
