@@ -1,7 +1,7 @@
 // Whole powers of a number whose parts are equal in size, with each kind of exponent.
 import complex { Complex }
 import random
-import ./helpers { c, is_close, is_same, largest, smallest }
+import ./helpers { c, inf, is_close, is_same, largest, smallest }
 
 // Returns z^n with n as an integer, as a real and as a complex number with either zero.
 fn powers<T: Float + Ordered>(z: Complex<T>, n: Int) -> List<Complex> {
@@ -38,6 +38,12 @@ test "a real zero is positive" {
   for power in powers(c(-1, 1), 66) {
     expect power.re.bits() == 0 and is_close(power, c(0, -8589934592), epsilons: 16)
   }
+}
+
+test "a huge real exponent points the same way as an integer one" {
+  for power in powers(c(-1, 1), 9_007_199_254_740_994) { expect is_same(power, c(0, -inf)) }
+  for power in powers(c(-1, 1), 18_014_398_509_481_988) { expect is_same(power, c(-inf, 0)) }
+  for power in powers(c(-1, 1), 3_002_399_751_580_331) { expect is_same(power, c(inf, inf)) }
 }
 
 test "a base that's off the diagonals has no part in that rule" {
