@@ -60,6 +60,10 @@ fn right_signs(z: Complex, n: Int) -> Complex {
   compass[(eighths * (n % 8)).floor_mod(8)]
 }
 
+fn has_signs(z: Complex, signs: Complex) -> Bool {
+  has_sign(z.re, signs.re) and has_sign(z.im, signs.im)
+}
+
 // A part that overflows or underflows still has its sign.
 fn has_sign(part: F64, sign: F64) -> Bool {
   not part.is_nan() and (part.bits() >> 63) == (sign.bits() >> 63) and (sign != 0 or part == 0)
@@ -74,9 +78,7 @@ fn expect_right_signs<T: Float + Ordered>(size: T, n: Int) {
     Complex(size, -size),
   ] {
     signs = right_signs(z.to_f64(), n)
-    for power in powers(z, n) {
-      expect has_sign(power.re, signs.re) and has_sign(power.im, signs.im)
-    }
+    for power in powers(z, n) { expect has_signs(power, signs) }
   }
 }
 
@@ -87,16 +89,35 @@ test "each part of a small whole power has the right sign" {
   }
 }
 
+// Returns a whole number other than 0, which a float with that many bits can hold exactly.
+fn any_exponent(edit rng: random.Rng, bits: Int) -> Int {
+  size = 1 + rng.below(62)
+  shift = max(size - bits, 0)
+  digits = 1 + rng.below(1 << (size - shift))
+  (2 * rng.below(2) - 1) * (digits << shift)
+}
+
 test "each part of any whole power has the right sign" (seed: u64) {
   var rng = random.new(seed)
   for _ in 0..20 {
-    (sign, fraction) = (2 * rng.below(2) - 1, 1 + rng.float())
-    n = sign * (1 + rng.below(1 << rng.below(25)))
+    fraction = 1 + rng.float()
     for size in [(0.5).sqrt(), fraction, fraction.ldexp(rng.below(276) - 149)] {
-      expect_right_signs(size, n)
-      expect_right_signs(F32(size), n)
+      expect_right_signs(size, any_exponent(edit rng, bits: 53))
+      expect_right_signs(F32(size), any_exponent(edit rng, bits: 24))
     }
 
-    expect_right_signs(fraction.ldexp(rng.below(2098) - 1074), n)
+    expect_right_signs(fraction.ldexp(rng.below(2098) - 1074), any_exponent(edit rng, bits: 53))
+  }
+}
+
+test "so does each part of a power whose exponent is at the end of its range" {
+  z = c(each(1.0, -1.0), each(1.0, -1.0))
+  for n in [Int.max_value(), Int.max_value() - 1, Int.min_value(), Int.min_value() + 2] {
+    expect has_signs(z.powi(n), right_signs(z, n))
+  }
+
+  // These are multiples of 8.
+  for x in [1e19, 1e300, largest] {
+    expect has_signs(z.powf(x), right_signs(z, 8)) and has_signs(z.powf(-x), right_signs(z, -8))
   }
 }
