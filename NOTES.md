@@ -47,6 +47,8 @@
 11. Clearing a second time, with the same tolerance and floor, changes nothing.
 12. A whole power of a number on a diagonal is on the same side of a cut, however I give the
     exponent. README.md says which side.
+    - It has to be the same exponent. An F64 can't hold every whole number above 2^53, nor an F32
+      above 2^24.
 
 ## Other rules
 - There are two types, since Stet gives operators only to records of floats. Floats get `Complex`,

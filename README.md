@@ -163,9 +163,9 @@ than 0. When that power lies on an axis:
   opposite sign if it's negative.
 
 That holds in both float sizes, for `powi`, for `powf`, and for `pow` if the exponent's imaginary
-part is zero. So (1+i)^12 is -64+0i, (-1-i)^4 is -4-0i and (-1+i)^-4 is -0.25-0i. A part that only
-underflows to zero keeps its true sign, so (1e-200+1e-200i)^4 is -0+0i. The rule isn't for products,
-so `z * z * z * z` may be on the other side from `z.powi(4)`.
+part is zero, however large the exponent is. So (1+i)^12 is -64+0i, (-1-i)^4 is -4-0i and (-1+i)^-4
+is -0.25-0i. A part that only underflows to zero keeps its true sign, so (1e-200+1e-200i)^4 is
+-0+0i. The rule isn't for products, so `z * z * z * z` may be on the other side from `z.powi(4)`.
 
 | Function | Cut | Principal value |
 |-|-|-|

@@ -68,7 +68,11 @@ fn short_exponent(n: Int) -> F64 { F64(n % 8 + 8 * n.sign()) }
 
 fn polar_power(z: Complex, exponent: F64) -> Complex {
   if z.is_nan() or exponent.is_nan() { return undefined }
-  unit = angle_of(z).times(exponent).unit()
+
+  // Eight of a diagonal's angles make whole turns. With those left in, the product could be
+  // rounded.
+  factor = if is_on_diagonal(z) and exponent % 1 == 0 { exponent % 8 } else { exponent }
+  unit = angle_of(z).times(factor).unit()
 
   // The real `pow` is the more accurate way, unless the magnitude has already lost digits that
   // matter, by being close to 1 or out of range.
