@@ -1,10 +1,6 @@
 # Notes
 
 ## Open questions about the spec
-- **Should a part that's cleared as noise keep its sign?** The ticket only says that it becomes zero.
-  We kept the sign, by rule 5, or else clearing -4 - 1e-20i would turn its square root from -2i into
-  2i. The cost is that negative noise is written as `-0+230j`, or as `0∠180°` if both parts go.
-  Adding 0 + 0i to the result drops those signs.
 - **Does the rule for a diagonal's powers cover a part that underflows?** We took it to be about the
   part that's exactly zero, since the input settles the other's sign. So (1e-200 + 1e-200i)^4, which
   is -4e-800, is -0 + 0i, and its angle is still π.
@@ -43,7 +39,8 @@
      isn't read back. With whole numbers as its parts, its `rectangular_text()` is.
 8. No text crashes or hangs my program, whatever it holds.
 9. In degrees too, the sign of my zero picks the side of a cut, and opposite angles give conjugates.
-10. When I clear noise, each part that I get back is either zero or exactly the part that I gave.
+10. When I clear noise, each part that I get back is either zero or exactly the part that I gave. A
+    cleared part keeps its sign.
 11. Clearing a second time, with the same tolerance and floor, changes nothing.
 12. A whole power of a number on a diagonal is on the same side of a cut, however I give the
     exponent. README.md says which side.

@@ -113,8 +113,11 @@ fn main() {
 
   // A sum that should be zero is all noise, so it takes a floor.
   var sum = Complex(0.0, 0.0)
-  for angle in [0.0, -120.0, 120.0] { sum += Complex.from_polar_degrees(230.0, angle) }
-  Console.print(sum.without_noise(1e-12, floor: 1e-9).polar_text(4, 1))  // 0∠0°
+  for angle in [0.0, 2 * pi / 3, 4 * pi / 3] { sum += Complex.from_polar(230.0, angle) }
+  quiet = sum.without_noise(1e-12, floor: 1e-9)  // -0+0i, whose angle is 180°
+
+  // Add 0+0i only to show a result. Go on calculating with `quiet` itself.
+  Console.print((quiet + Complex(0.0, 0.0)).polar_text(4, 1))  // 0∠0°
 }
 ```
 
@@ -128,7 +131,9 @@ fn main() {
   A number with an infinite or NaN part is unchanged.
 - A cleared part keeps its sign, so the number stays on its side of a cut. -4-1e-20i becomes -4-0i,
   whose square root is still 0-2i. So negative noise is written as `-0+230j`, or as `0∠180°` if both
-  parts go. Adding `Complex(0.0, 0.0)` to the result drops the signs of its zeros.
+  parts go.
+- Adding 0+0i drops the signs of those zeros, and is **only for showing a result**. It can move a
+  number across a cut, and would turn that square root into 0+2i.
 
 ## Whole numbers as text
 

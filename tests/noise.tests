@@ -64,6 +64,20 @@ test "adding zero drops the signs of cleared parts" {
   expect "{quiet}" == "-0-0i" and (quiet + c(0, 0)).polar_text(4, 1) == "0∠0°"
 }
 
+test "a balanced supply is shown as zero once 0+0i is added" {
+  var sum = c(0, 0)
+  for angle in [0.0, 2 * pi / 3, 4 * pi / 3] { sum += Complex.from_polar(230.0, angle) }
+  quiet = sum.without_noise(1e-12, floor: 1e-9)
+  expect is_same(quiet, c(-0.0, 0)) and quiet.polar_text(4, 1) == "0∠180°"
+  expect (quiet + c(0, 0)).polar_text(4, 1) == "0∠0°"
+}
+
+test "adding zero is only for showing, since it can cross a cut" {
+  quiet = c(-4, -1e-20).without_noise(1e-12)
+  expect is_same(quiet, c(-4, -0.0)) and is_same(quiet.sqrt(), c(0, -2))
+  expect is_same((quiet + c(0, 0)).sqrt(), c(0, 2))
+}
+
 test "nothing overflows or vanishes on the way to the comparison" {
   exponent = each(-1074, -600, 600, 1021)
   z = scaled(c(6, 7), exponent)
