@@ -15,6 +15,9 @@
      extra/ratio, has to be wrapped by its user.
 2. If my inputs are finite and the answer fits in a float, I get that answer. Nothing overflows or
    vanishes on the way to a magnitude, a product, a quotient or a function's value.
+   - This is about `Complex`, the type for floats. A `ComplexOver` uses its parts' own arithmetic,
+     so with float parts a step can overflow or vanish. In F32, 2e19 + 8e18i times itself has a real
+     part of infinity there, and of 3.36e38 as a `Complex<F32>`.
    - A real operand of `+ - * /` counts as the nearest float of the number's own size. So for a
      `Complex<F32>`, dividing by 1e-50 is dividing by zero, and 1e40 is infinite. For the right
      answer, work in F64 and round last, as in `Complex<F32>.nearest(z.to_f64() / x)`.

@@ -52,6 +52,11 @@ integer, a `big.Integer`, a float, or any type of yours with a line for `Arithme
 fraction. For another package's number, wrap it in a type of yours. It's as exact as T is. A
 fixed-size integer panics if any step overflows, even if the result would fit.
 
+**For floats, use `Complex`.** A `ComplexOver` uses its parts' own arithmetic, so with floats a step
+can overflow or vanish though the result would fit. With F32 parts, 2e19+8e18i times itself has a
+real part of `Infinity`, where `Complex<F32>` gives 3.36e38+3.2e38i. What this page says of cuts,
+special values and accuracy is only about `Complex`.
+
 ## Degrees
 
 `from_polar_degrees` and `arg_degrees` treat negative magnitudes and special values as `from_polar`

@@ -11,7 +11,8 @@ pub trait Arithmetic: Owned + Copy {
 }
 
 // The number re + im * i, which is as exact as T's own arithmetic. A fixed-size integer panics if a
-// step overflows, as it does anywhere else. For F32 and F64, `Complex` offers much more.
+// step overflows, as it does anywhere else. For F32 and F64, use `Complex`, since a step here can
+// overflow though the result would fit.
 pub data ComplexOver<T: Arithmetic> { re: T, im: T }
 
 pub fn ComplexOver.new(take re: T, take im: T) -> ComplexOver<T> { ComplexOver { re, im } }

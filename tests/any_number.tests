@@ -1,5 +1,5 @@
 import big
-import complex { Arithmetic, ComplexOver }
+import complex { Arithmetic, Complex, ComplexOver }
 import sim
 import tasks
 
@@ -53,6 +53,14 @@ test "a fixed-size integer that overflows panics, and doesn't wrap or saturate" 
   expect is_stopped(operation, i32.min_value(), i32.max_value())
   expect is_stopped(operation, Int.min_value(), Int.max_value())
   expect is_stopped(operation, i128.min_value(), i128.max_value())
+}
+
+test "float parts use their own arithmetic, which can overflow where `Complex` doesn't" {
+  plain = ComplexOver<F32>(2e19, 8e18)
+  expect plain.mul(plain) == ComplexOver<F32>(F32.infinity(), 3.2e38)
+
+  z = Complex<F32>(2e19, 8e18)
+  expect z * z == Complex<F32>(3.36e38, 3.2e38)
 }
 
 test "big integers stay exact" {
