@@ -30,7 +30,12 @@
      the whole answer. (0.28 + 0.96i)^(2^62) has a magnitude of 4e-54, and `powi` gives 1e-17.
 3. Going to polar form and back, or squaring a square root, gives me my number again, up to rounding
    relative to its magnitude.
+   - That rounding can cross a cut. In F32, the angle of -4 + 0i is 3.1415927, which is over π, so it
+     comes back as -4 - 3.496911e-7i, and its square root turns from 2i into about -2i.
+   - Degrees keep the side of the negative real axis, in both sizes. Neither degrees nor radians keep
+     the side of the imaginary axis, where `atan` and `asinh` have their cuts.
 4. I always get the principal value.
+   - The ends of its range are rounded too, so an F32 angle can be just over π or π/2.
 5. On a branch cut, the sign of my zero picks the side. A function of a conjugate is the conjugate
    of the function, down to the sign of a zero.
    - `x / z`, for a real x, is `(x + 0i) / z`, and doesn't always keep the side: `(-1 / z).sqrt()` is
@@ -42,6 +47,7 @@
      isn't read back. With whole numbers as its parts, its `rectangular_text()` is.
 8. No text crashes or hangs my program, whatever it holds.
 9. In degrees too, the sign of my zero picks the side of a cut, and opposite angles give conjugates.
+   - That's the side of the real axis. 0 + 2i and -0 + 2i are both at 90°.
 10. When I clear noise, each part that I get back is either zero or exactly the part that I gave. A
     cleared part keeps its sign.
 11. Clearing a second time, with the same tolerance and floor, changes nothing.

@@ -192,6 +192,15 @@ is -0.25-0i. A part that only underflows to zero keeps its true sign, so (1e-200
 | `atan` | imaginary axis below -i and above i | re from -π/2 to π/2 |
 | `asinh` | imaginary axis below -i and above i | im from -π/2 to π/2 |
 
+Those limits hold up to rounding. In F32, π rounds up to 3.1415927, and π/2 to 1.5707964, so a
+result can be that far past them.
+
+So **polar form and back can cross a cut.** In F32, -4+0i has an angle of 3.1415927, and comes back
+as -4-3.496911e-7i, whose square root is about -2i and not 2i. `ln` and then `exp` crosses it too.
+Degrees keep the side of the negative real axis, in both sizes: -4+0i and -4-0i come back unchanged
+from `Complex.from_polar_degrees(z.abs(), z.arg_degrees())`. Neither degrees nor radians keep the
+side of the imaginary axis, in either size, since 0+2i and -0+2i have the same angle.
+
 ## Infinities, NaN and zero
 
 Nothing fails or panics on a float. Special values follow Annex G of the C standard.
@@ -312,7 +321,8 @@ following are proved for F64 alone, and assume the rules about those in parts/as
   inverses with glibc.
 - That every other result from F32 operands is the F64 result, rounded.
 - `ComplexOver` with floats or fractions as parts.
-- What's exact in degrees, and which side of the cut `from_polar_degrees` takes.
+- What's exact in degrees, which side of the cut `from_polar_degrees` takes, and that degrees and
+  back keep the side of the negative real axis.
 - Which texts are read, what they read as, what's written, and that a number reads back unchanged.
   test/text.py compares reading and writing with an exact model.
 - Which parts a tolerance clears in F32, together with a floor, or outside the range above.

@@ -6,7 +6,8 @@ part of complex
 pub fn Complex.abs(self) -> T { T(F64(@re).hypot(F64(@im))) }
 
 // Returns the angle from the positive real axis, from -pi to pi. The cut is the negative real axis,
-// where an imaginary part of 0.0 gives pi and -0.0 gives -pi.
+// where an imaginary part of 0.0 gives pi and -0.0 gives -pi. In F32 that's just over the true pi,
+// so `from_polar` takes it back to the other side. Degrees keep the side.
 pub fn Complex.arg(self) -> T { T(F64(@im).atan2(F64(@re))) }
 
 // Returns the magnitude and the angle, as `abs` and `arg` do.

@@ -81,6 +81,31 @@ test "polar form in degrees converts back" (seed: u64) {
   }
 }
 
+fn through_degrees<T: Float + Ordered>(z: Complex<T>) -> Complex<T> {
+  Complex.from_polar_degrees(z.abs(), z.arg_degrees())
+}
+
+test "an F32 on the cut comes back unchanged from degrees" {
+  side = each(1.0, -1.0)
+  back = through_degrees(Complex<F32>.nearest(c(-4, side * 0)))
+  expect is_same(back.to_f64(), c(-4, side * 0)) and is_same(back.sqrt().to_f64(), c(0, side * 2))
+}
+
+test "degrees and back keep the side of the negative real axis" (seed: u64) {
+  for sample in samples(seed, 30) + samples(seed, 120) {
+    for im in [sample.im, sample.im * 0] {
+      z = c(-sample.re.abs(), im)
+      for back in [through_degrees(z), through_degrees(Complex<F32>.nearest(z)).to_f64()] {
+        expect (back.im.bits() >> 63) == (im.bits() >> 63)
+      }
+    }
+  }
+}
+
+test "degrees don't keep the side of the imaginary axis" {
+  expect is_same(through_degrees(c(each(0.0, -0.0), 2)), c(0, 2))
+}
+
 test "an F32 in degrees is the F64 result, rounded" (seed: u64) {
   for sample in samples(seed, 12) + samples(seed, 140) + [c(230, 90), c(4, -180), c(-1, -1)] {
     z = Complex<F32>.nearest(sample)

@@ -36,6 +36,12 @@ test "polar form converts back in F32" (seed: u64) {
   }
 }
 
+test "in F32, pi rounds up, so polar form and back crosses the cut" {
+  (magnitude, angle) = Complex<F32>(-4, 0).to_polar()
+  expect angle == 3.1415927 and F64(angle) > pi
+  expect Complex.from_polar(magnitude, angle) == Complex<F32>(-4, -3.496911e-7)
+}
+
 test "polar form takes any magnitude and angle" {
   expect is_close(Complex.from_polar(1.0, 1e22), c(0.523214785395139, -0.8522008497671888))
   expect is_same(Complex.from_polar(-2.0, 0), c(-2, -0.0))
