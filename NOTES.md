@@ -21,6 +21,7 @@
    - A real operand of `+ - * /` counts as the nearest float of the number's own size. So for a
      `Complex<F32>`, dividing by 1e-50 is dividing by zero, and 1e40 is infinite. For the right
      answer, work in F64 and round last, as in `Complex<F32>.nearest(z.to_f64() / x)`.
+   - An answer that's within its rounding error of the largest float may overflow.
    - This is about the number as a whole, and not each part. With an exponent that isn't real, `pow`
      can get a much smaller part wrong: (-1 + 1e-20i)^(0.5 + 1e-30i) has a real part of 6e-17, and
      not 5e-21. `powf` and the roots lose a part of z that's over 1e308 times smaller than the
@@ -30,16 +31,22 @@
      the whole answer. (0.28 + 0.96i)^(2^62) has a magnitude of 4e-54, and `powi` gives 1e-17.
 3. Going to polar form and back, or squaring a square root, gives me my number again, up to rounding
    relative to its magnitude.
-   - That rounding can cross a cut. In F32, the angle of -4 + 0i is 3.1415927, which is over π, so it
-     comes back as -4 - 3.496911e-7i, and its square root turns from 2i into about -2i.
-   - Degrees keep the side of the negative real axis, in both sizes. Neither degrees nor radians keep
-     the side of the imaginary axis, where `atan` and `asinh` have their cuts.
+   - That rounding can cross a cut. In F32, the angle of -4 + 0i is 3.1415927, which is over π, so
+     it comes back as -4 - 3.496911e-7i, and its square root turns from 2i into about -2i.
+   - Degrees keep the side of the negative real axis, in both sizes. Neither degrees nor radians
+     keep the side of the imaginary axis, where `atan` and `asinh` have their cuts.
+   - It doesn't cover the extremes of the range. In F32, 3e38 + 3e38i has a magnitude that's too
+     large, and comes back infinite.
 4. I always get the principal value.
    - The ends of its range are rounded too, so an F32 angle can be just over π or π/2.
 5. On a branch cut, the sign of my zero picks the side. A function of a conjugate is the conjugate
    of the function, down to the sign of a zero.
    - `x / z`, for a real x, is `(x + 0i) / z`, and doesn't always keep the side: `(-1 / z).sqrt()` is
      the same for 2 + 0i and 2 - 0i. `x * z.reciprocal()` does keep it.
+   - Nor do `+ - * /` between two complex numbers always keep it, since terms that cancel give 0.0.
+     (1 + i)(1 - i) and the product of their conjugates are both 2 + 0i. Stet's `math.sum` starts
+     from 0 + 0i, so it turns -4 - 0i into -4 + 0i.
+   - For `pow`, the exponent is conjugated too. An imaginary part that's NaN has no side.
 6. No float crashes my program, not even a zero, an infinity or a NaN.
 7. What I print the ordinary way, or write as whole numbers, reads back as the very same number,
    down to the sign of a zero. A NaN part comes back as a NaN.

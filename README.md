@@ -31,6 +31,7 @@ its own. Build it with `stet build demo/main.stet -o demo-program`.
 
 **`Complex`** has F64 parts, and `Complex<F32>` has F32 parts. Write `Complex(3.0, 4.0)` or
 `Complex<F32>(3, 4)`. Code that's generic over `Float` or `Smooth`, such as `math.sum`, takes them.
+But `math.sum` starts from 0+0i, so it turns -4-0i into -4+0i, which is across a cut. `+` doesn't.
 Before you use an F64 real number with a `Complex<F32>`, see [Accuracy](#accuracy).
 
 | For | Use |
@@ -60,7 +61,8 @@ special values and accuracy is only about `Complex`.
 ## Degrees
 
 `from_polar_degrees` and `arg_degrees` treat negative magnitudes and special values as `from_polar`
-and `arg` do, and they're exact where radians can't be.
+and `arg` do, except that a zero magnitude at -Infinity degrees is 0-0i. They're exact where radians
+can't be.
 
 - Whole turns drop out, however large the angle. 1e22° is 280°.
 - A multiple of 90° lands on an axis. With a positive magnitude, an imaginary zero has the angle's
@@ -158,7 +160,8 @@ right of the imaginary one, and -0.0 as just below or left. Negating a number fl
 A real number x in `x + z`, `x - z`, `x * z` or `z / x` has no imaginary zero, so z's alone picks the
 side. But `x / z` is `(x + 0i) / z`, and between two complex numbers, zeros of opposite signs add up
 to 0.0. So `-1 / z` is above the cut for both 2 + 0i and 2 - 0i. Where the side matters, write
-`x * z.reciprocal()`.
+`x * z.reciprocal()`. Terms that cancel give 0.0 too, so (1+i)(1-i) and the product of their
+conjugates are both 2+0i.
 
 When a root or a real power of a number on an axis lands on an axis, its zero has the sign that it
 would get from just beside the first axis. So the real cube root of -8 + 0i is -2 + 0i, that of

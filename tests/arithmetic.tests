@@ -1,5 +1,6 @@
 import complex { Complex, i }
 import math { pi }
+import math
 import random
 import ./helpers { c, edges, inf, is_close, is_same, largest, nan, scaled, smallest }
 
@@ -137,4 +138,11 @@ test "a reciprocal keeps the signs of zeros and infinities" {
   expect is_same(c(smallest, 0).reciprocal(), c(inf, -0.0))
   expect is_same(c(-inf, -1).reciprocal(), c(-0.0, 0))
   expect c(nan, 1).reciprocal().is_nan()
+}
+
+test "terms that cancel give a positive zero, and so does `math.sum`" {
+  expect is_same(c(1, 1) * c(1, -1), c(2, 0)) and is_same(c(1, -1) * c(1, 1), c(2, 0))
+
+  z = c(-4, -0.0)
+  expect is_same(z + z, c(-8, -0.0)) and is_same(math.sum([z, z]), c(-8, 0))
 }

@@ -42,6 +42,11 @@ test "in F32, pi rounds up, so polar form and back crosses the cut" {
   expect Complex.from_polar(magnitude, angle) == Complex<F32>(-4, -3.496911e-7)
 }
 
+test "polar form doesn't convert back if the magnitude is too large" {
+  (magnitude, angle) = Complex<F32>(3e38, 3e38).to_polar()
+  expect Complex.from_polar(magnitude, angle).is_infinite()
+}
+
 test "polar form takes any magnitude and angle" {
   expect is_close(Complex.from_polar(1.0, 1e22), c(0.523214785395139, -0.8522008497671888))
   expect is_same(Complex.from_polar(-2.0, 0), c(-2, -0.0))
