@@ -237,9 +237,10 @@ A power's bound only holds while it's smaller than the result, which is so for a
 1e12 in size. Past that point no digit may be right, and the result may even overflow or vanish.
 
 **A real operand of `+ - * /` counts as the nearest float of the number's own size.** Stet rounds an
-F64 to F32 before it meets a `Complex<F32>`, and takes a literal as an F64 first. So 1e-50 counts as
-0, 1e40 as infinity and 1.00000001 as 1, and 1e-44 is 2% off. For the right answer, with any of the
-operators and the real on either side, work in F64 and round last.
+F64 to F32 before it meets a `Complex<F32>`. So 1e-50 counts as 0, 1e40 as infinity and 1.00000001
+as 1, and 1e-44 is 2% off. A literal is read as an F64 first, and doesn't compile if it's too large
+for an F32. For the right answer, with any of the operators and the real on either side, work in F64
+and round last.
 
 ```stet
 import you/complex { Complex }

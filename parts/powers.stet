@@ -69,8 +69,7 @@ fn short_exponent(n: Int) -> F64 { F64(n % 8 + 8 * n.sign()) }
 fn polar_power(z: Complex, exponent: F64) -> Complex {
   if z.is_nan() or exponent.is_nan() { return undefined }
 
-  // Eight of a diagonal's angles make whole turns. With those left in, the product could be
-  // rounded.
+  // Eight times a diagonal's angle is whole turns. They drop out, or a huge angle would be rounded.
   factor = if is_on_diagonal(z) and exponent % 1 == 0 { exponent % 8 } else { exponent }
   unit = angle_of(z).times(factor).unit()
 
