@@ -53,7 +53,7 @@ test "a real number over a complex one doesn't overflow or vanish on the way" {
   expect (inf / c(3, 4)).is_infinite() and (1 / c(inf, 4)).is_zero() and (1 / c(0, 0)).is_infinite()
 }
 
-// This is a limit of rule 5. The quotient is that of x + 0i, whose zero can cancel z's.
+// This can lose the side of a cut. The quotient is that of x + 0i, whose zero can cancel z's.
 test "a real number over a complex one has the zeros of the textbook formula" {
   side = each(1.0, -1.0)
   expect is_same(4 / c(-2, side * 0), c(-2, -side * 0))
