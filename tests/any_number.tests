@@ -55,6 +55,16 @@ test "a fixed-size integer that overflows panics, and doesn't wrap or saturate" 
   expect is_stopped(operation, i128.min_value(), i128.max_value())
 }
 
+test "a step that overflows panics, even if the result would fit" {
+  sim.allow_panics(1)
+  fits = ComplexOver<i8>(11, 5)
+  expect fits.mul(fits) == ComplexOver<i8>(96, 110)
+
+  // The square is 119 + 120i, but 12 * 12 is over 127.
+  z = ComplexOver<i8>(12, 5)
+  expect tasks.isolated(() => z.mul(z)) fails tasks.StopReport { .. }
+}
+
 test "float parts use their own arithmetic, which can overflow where `Complex` doesn't" {
   plain = ComplexOver<F32>(2e19, 8e18)
   expect plain.mul(plain) == ComplexOver<F32>(F32.infinity(), 3.2e38)

@@ -22,6 +22,11 @@ test "a number prints with the sign of each part" {
   expect "{c(-inf, nan)} {Complex<F32>(0.1, 0.2)}" == "-Infinity+NaNi 0.1+0.2i"
 }
 
+test "`==` ignores the sign of a zero, and a NaN doesn't equal itself" {
+  expect c(0, 0) == c(-0.0, -0.0)
+  expect not (c(nan, 0) == c(nan, 0))
+}
+
 test "one infinite part makes a number infinite" {
   expect c(largest, 0).is_finite() and not c(largest, 0).is_infinite() and not c(1, 0).is_nan()
   expect c(nan, -inf).is_infinite() and not c(nan, -inf).is_nan() and not c(1, inf).is_finite()

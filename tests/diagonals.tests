@@ -46,9 +46,28 @@ test "a huge real exponent points the same way as an integer one" {
   for power in powers(c(-1, 1), 3_002_399_751_580_331) { expect is_same(power, c(inf, inf)) }
 }
 
+test "a repeated product can be on the other side of the cut from the power" {
+  z = c(1, -1)
+  product = z * z * z * z
+  expect is_same(product, c(-4, 0)) and is_same(product.sqrt(), c(0, 2))
+  expect is_same(z.powi(4), c(-4, -0.0)) and is_same(z.powi(4).sqrt(), c(0, -2))
+}
+
 test "a base that's off the diagonals has no part in that rule" {
   for power in powers(c(-2, -0.0), 3) { expect is_same(power, c(-8, -0.0)) }
   for power in powers(c(1, 2), 5) { expect is_same(power, c(41, -38)) }
+}
+
+test "a power that isn't whole, or of an infinite base, counts as just short of its axis" {
+  side = each(1.0, -1.0)
+  z = c(-1, side)
+  expect z.powf(4.0 / 3).im.bits() == (side * 0).bits()
+  expect z.powf(8.0 / 3).im.bits() == (-side * 0).bits()
+
+  infinite = c(inf, side * inf)
+  for power in powers(infinite, 4) { expect is_same(power, c(-inf, side * 0)) }
+  for power in powers(infinite, 6) { expect is_same(power, c(-0.0, -side * inf)) }
+  for power in powers(infinite, 8) { expect is_same(power, c(inf, -side * 0)) }
 }
 
 // Returns the signs that the parts of z^n should have, by counting eighths of a turn. A part that's

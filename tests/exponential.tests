@@ -20,6 +20,12 @@ test "the sign of zero picks the side of the logarithm's cut" {
   expect is_same(c(0, 0).ln(), c(-inf, 0)) and is_same(c(-0.0, -0.0).ln(), c(-inf, -pi))
 }
 
+test "in F32, the exponential of a logarithm crosses the cut" {
+  back = Complex<F32>(-4, 0).ln().exp()
+  expect back.re == -4 and back.im.is_near(-3.5e-7, 1e-9)
+  expect back.sqrt().re.is_near(0, 1e-7) and back.sqrt().im == -2
+}
+
 test "an exponential's parts only overflow when they have to" {
   expect is_close(c(710, pi / 4).exp(), c(1.5796728482882015e308, 1.5796728482882013e308))
   expect is_same(c(5000, 0).exp(), c(inf, 0)) and c(5000, -2).exp() == c(-inf, -inf)

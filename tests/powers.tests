@@ -80,6 +80,13 @@ test "infinity to a power is the other way around" {
   expect infinite.pow(i).is_nan()
 }
 
+test "a power whose angle overflows has no direction" {
+  z = c(10, 0)
+  expect z.pow(c(0, 1e308)).is_nan()
+  expect is_same(z.pow(c(1e308, 1e308)), c(inf, nan))
+  expect z.pow(c(-1e308, 1e308)).is_zero()
+}
+
 test "infinite and NaN exponents" {
   expect c(0.3, 0.4).powf(inf).is_zero() and c(3, 4).powf(inf).is_infinite()
   expect is_same(c(2, 0).powf(inf), c(inf, 0)) and c(1, 0).powf(inf) == c(1, 0)

@@ -80,6 +80,13 @@ test "what's printed reads back as the very same number" (seed: u64) {
   }
 }
 
+fn refusal(text: Str) -> Text? {
+  _ = parse(text) catch reason { return "{reason}" }
+  none
+}
+
 test "a refusal says why" {
+  expect refusal("   ") == "the text is empty"
+  expect refusal("3+4") == "the text isn't a complex number"
   expect "{ParseError.too_large}" == "a number in the text is too large"
 }

@@ -27,6 +27,11 @@ test "the sign of zero picks the side of the square root's cut" {
   expect is_same(c(4, -0.0).sqrt(), c(2, -0.0)) and is_same(c(-0.0, -0.0).sqrt(), c(0, -0.0))
 }
 
+test "negating a positive real number puts it below the cut" {
+  negated = -c(4, 0)
+  expect is_same(negated, c(-4, -0.0)) and is_same(negated.sqrt(), c(0, -2))
+}
+
 test "square roots at and beyond the end of the range" {
   expect is_close(c(largest, largest).sqrt(), c(1, 1).sqrt() * largest.sqrt())
   expect is_same(c(-inf, 1).sqrt(), c(0, inf)) and is_same(c(inf, -1).sqrt(), c(inf, -0.0))

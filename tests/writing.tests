@@ -50,6 +50,11 @@ test "an F32 is written from its own exact value" {
   expect Complex<F32>(3, 4).polar_text(3, 2) == "5∠53.13°"
 }
 
+test "a finite F32 whose magnitude is too large is written with an infinite one" {
+  z = Complex<F32>(3e38, 3e38)
+  expect z.is_finite() and z.polar_text(3, 1) == "Infinity∠45°"
+}
+
 test "17 digits read back as the very same number" (seed: u64) {
   for z in edges.map(x => c(x, -x)) + samples(seed, 80) + samples(seed, 1074).first_items(20) {
     expect is_same(Complex.parse(z.rectangular_text(17, :j)), z)
