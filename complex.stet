@@ -7,8 +7,8 @@
 pub module
 
 part parts/any_number, parts/arithmetic, parts/polar, parts/roots, parts/exponential
-part parts/trigonometry, parts/inverses, parts/powers, parts/degrees, parts/noise
-part parts/reading, parts/writing, parts/whole
+part parts/trigonometry, parts/inverses, parts/powers, parts/diagonals, parts/degrees
+part parts/noise, parts/reading, parts/writing, parts/whole
 part proofs/square_root, proofs/cuts, proofs/overflow, proofs/noise
 
 import big

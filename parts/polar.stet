@@ -28,10 +28,8 @@ type Angle { half_turns: F64, offset: F64 }
 // Returns the angle of z, measured from the nearest axis.
 fn angle_of(z: Complex) -> Angle {
   (x, y) = (z.re, z.im.abs())
-  upper = if y == x.abs() and y != 0 {
-    // A diagonal has no side. `with_agreed_zero` picks one for its whole powers, and this zero puts
-    // any other that rounds onto the negative real axis above it.
-    Angle { half_turns: if x > 0 { 0.25 } else { 0.75 }, offset: -0.0 }
+  upper = if is_on_diagonal(z) {
+    diagonal_angle(z)
   } else if y > x.abs() {
     Angle { half_turns: 0.5, offset: -x.atan2(y) }
   } else if has_minus_sign(x) {

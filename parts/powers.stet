@@ -5,9 +5,14 @@ part of complex
 // `powf` multiplies up to this exponent. Past it, polar form is often more accurate.
 const largest_multiplied_exponent = 64
 
+// A real exponent, and whether the power is found by repeated multiplication or in polar form.
+type RealExponent = multiplied(Int) | polar(F64)
+
 // Returns self^n by repeated multiplication, so the error grows with n, but a power of small whole
 // parts is exact. Anything to the power 0 is 1.
-pub fn Complex.powi(self, n: Int) -> Complex<T> { @by_symmetry(z => upper_powi(z, n)) }
+pub fn Complex.powi(self, n: Int) -> Complex<T> {
+  @by_symmetry(z => upper_real_power(z, :multiplied(n)))
+}
 
 // Returns the principal value of self^exponent, for a real exponent. Anything to the power 0 is 1.
 // Zero to a positive power is zero, and to a negative power it's infinite.
@@ -37,42 +42,46 @@ fn upper_pow(z: Complex, exponent: Complex) -> Complex {
 
 fn upper_powf(z: Complex, exponent: F64) -> Complex {
   whole = exponent.to_int(-largest_multiplied_exponent, largest_multiplied_exponent)
-  power = if whole is some(n) and F64(n) == exponent {
-    multiplied_power(z, n)
-  } else {
-    polar_power(z, exponent)
+  if whole is some(n) and F64(n) == exponent { return upper_real_power(z, :multiplied(n)) }
+  upper_real_power(z, :polar(exponent))
+}
+
+// This is inline so that a caller, which knows its kind of exponent, pays nothing for the choice.
+inline fn upper_real_power(z: Complex, exponent: RealExponent) -> Complex {
+  if is_on_diagonal(z) and z.is_finite() and exponent.is_nonzero_whole() {
+    return diagonal_power(z, exponent)
   }
 
-  with_agreed_zero(power, z, exponent)
+  match exponent {
+    :multiplied(n) => multiplied_power(z, n)
+    :polar(x) => polar_power(z, x)
+  }
 }
 
-fn upper_powi(z: Complex, n: Int) -> Complex {
-  with_agreed_zero(multiplied_power(z, n), z, short_exponent(n))
+fn RealExponent.is_nonzero_whole(self) -> Bool {
+  match self {
+    :multiplied(n) => n != 0
+    :polar(x) => x != 0 and x % 1 == 0
+  }
 }
 
-// An even power of a number on a diagonal lands on an axis, and the base has no zero to say on
-// which side. So a real zero is positive, and an imaginary one has the exponent's sign. The base
-// has to be above the real axis.
-fn with_agreed_zero(power: Complex, base: Complex, exponent: F64) -> Complex {
-  if not is_on_diagonal(base) or exponent == 0 { return power }
-  rest = (exponent % 4).abs()
-  if rest == 0 { return Complex(power.re, (0.0).copysign(exponent)) }
-  if rest == 2 { Complex(0.0, power.im) } else { power }
+// Eight times the angle of an axis or a diagonal is whole turns. So for such a base, a whole
+// exponent's sign and its remainder by 8 set the power's direction. This returns a small number
+// with both, since a large multiple of the angle would be rounded.
+fn RealExponent.without_whole_turns(self) -> F64 {
+  match self {
+    :multiplied(n) => F64(n % 8 + 8 * n.sign())
+    :polar(x) => x % 8 + 8 * x.sign()
+  }
 }
-
-fn is_on_diagonal(z: Complex) -> Bool { z.re.abs() == z.im.abs() and z.re != 0 and z.is_finite() }
-
-// Returns a small number with n's sign and its remainder by 8, which are all that set the direction
-// of a power of a number on an axis or a diagonal. A large n would lose that remainder as a float.
-fn short_exponent(n: Int) -> F64 { F64(n % 8 + 8 * n.sign()) }
 
 fn polar_power(z: Complex, exponent: F64) -> Complex {
   if z.is_nan() or exponent.is_nan() { return undefined }
+  stretched_by_power(angle_of(z).times(exponent).unit(), z, exponent)
+}
 
-  // Eight times a diagonal's angle is whole turns. They drop out, or a huge angle would be rounded.
-  factor = if is_on_diagonal(z) and exponent % 1 == 0 { exponent % 8 } else { exponent }
-  unit = angle_of(z).times(factor).unit()
-
+// Returns unit * |z|^exponent.
+fn stretched_by_power(unit: Complex, z: Complex, exponent: F64) -> Complex {
   // The real `pow` is the more accurate way, unless the magnitude has already lost digits that
   // matter, by being close to 1 or out of range.
   magnitude = z.abs()
@@ -88,7 +97,9 @@ fn multiplied_power(z: Complex, n: Int) -> Complex {
   if n == 1 { return z }
 
   // These point along an axis or a diagonal, and their magnitude only depends on n's sign.
-  if z.is_zero() or not z.is_finite() { return polar_power(z, short_exponent(n)) }
+  if z.is_zero() or not z.is_finite() {
+    return polar_power(z, RealExponent.multiplied(n).without_whole_turns())
+  }
 
   count = u64(i128(n).abs())
   ComplexOver { re, im } = repeated_product(ComplexOver(z.re, z.im), count)
