@@ -6,7 +6,7 @@
 
 pub module
 
-part parts/any_number, parts/arithmetic, parts/polar, parts/roots, parts/exponential
+part parts/any_number, parts/arithmetic, parts/polar, parts/angle, parts/roots, parts/exponential
 part parts/trigonometry, parts/inverses, parts/powers, parts/diagonals, parts/degrees
 part parts/noise, parts/reading, parts/writing, parts/whole
 part proofs/square_root, proofs/cuts, proofs/overflow, proofs/noise

@@ -21,12 +21,16 @@ fn counterclockwise(magnitude: F64, degrees: F64) -> Complex {
     return Complex(magnitude, (magnitude * degrees).to_radians())
   }
 
-  stretched(unit_in_turn(degrees % 360), magnitude)
+  stretched(unit_at_degrees(degrees), magnitude)
 }
 
-// Each of these returns the point on the unit circle at an angle in degrees, by reflecting the
-// second half of its range onto the first. The subtractions are exact.
-fn unit_in_turn(degrees: F64) -> Complex {
+// Returns the point on the unit circle at an angle in degrees that has no minus sign. This and its
+// two helpers each reflect the second half of their range onto the first, by an exact subtraction.
+//
+// It can't use `Angle.unit`. Dividing by 180 to get half turns would round the angle, and turning
+// by quarters would make a -0.0 at 90 and at 180, where reflecting leaves 0.0.
+fn unit_at_degrees(angle: F64) -> Complex {
+  degrees = angle % 360
   if degrees > 180 { unit_in_half_turn(360 - degrees).conj() } else { unit_in_half_turn(degrees) }
 }
 
@@ -60,8 +64,6 @@ fn upper_degrees(z: Complex) -> F64 {
 
   angle_of(z).degrees()
 }
-
-fn Angle.degrees(self) -> F64 { 180 * @half_turns + @offset.to_degrees() }
 
 spec fn has_upper_angle(z: Complex) -> Bool {
   assumed.atan2_keeps_quadrants() and not z.re.is_nan() and is_plus(z.im)

@@ -48,10 +48,6 @@ fn upper_root(z: Complex, degree: Degree) -> Complex {
   stretched(angle_of(z).over(degree).unit(), root_of_magnitude(z, degree))
 }
 
-fn Angle.over(self, degree: Degree) -> Angle {
-  Angle { half_turns: @half_turns / F64(degree), offset: @offset / F64(degree) }
-}
-
 // Returns |z|^(1 / degree), even if |z| itself would overflow or be subnormal.
 fn root_of_magnitude(z: Complex, degree: Degree) -> F64 {
   if z.is_zero() or not z.is_finite() { return z.abs() }
