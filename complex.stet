@@ -6,9 +6,9 @@
 
 pub module
 
-part parts/any_number, parts/arithmetic, parts/polar, parts/angle, parts/roots, parts/exponential
-part parts/trigonometry, parts/inverses, parts/powers, parts/diagonals, parts/degrees
-part parts/noise, parts/reading, parts/writing, parts/whole
+part parts/any_number, parts/arithmetic, parts/symmetry, parts/polar, parts/angle, parts/degrees
+part parts/roots, parts/powers, parts/diagonals, parts/exponential, parts/trigonometry
+part parts/inverses, parts/noise, parts/reading, parts/writing, parts/whole
 part proofs/square_root, proofs/cuts, proofs/overflow, proofs/noise
 
 import big
@@ -54,14 +54,6 @@ pub fn Complex.to_f64(self) -> Complex<F64> { Complex(F64(@re), F64(@im)) }
 
 // Returns the nearest number with parts of this type, as in `Complex<F32>.nearest(z)`.
 pub fn Complex.nearest(z: Complex<F64>) -> Complex<T> { Complex(T(z.re), T(z.im)) }
-
-// Applies a function for which f(conj z) = conj f(z). `upper` is only given numbers whose imaginary
-// part has no minus sign, and the rest are mirror images. So no function can get one side of a cut
-// on the real axis right and the other wrong.
-fn Complex.by_symmetry(self, upper: pure fn(Complex) -> Complex) -> Complex<T> {
-  value = Complex<T>.nearest(upper(Complex(F64(@re), F64(@im.abs()))))
-  if has_minus_sign(F64(@im)) { value.conj() } else { value }
-}
 
 // Prints as 3+4i. A zero keeps its sign, since that picks the side of a branch cut.
 Complex<T> is Shown {

@@ -19,7 +19,7 @@ fn angle_of(z: Complex) -> Angle {
     Angle { half_turns: 0, offset: y.atan2(x) }
   }
 
-  if has_minus_sign(z.im) { upper.times(-1) } else { upper }
+  mirrored_if_below(upper, z.im)
 }
 
 fn Angle.times(self, factor: F64) -> Angle {
@@ -39,8 +39,7 @@ fn Angle.degrees(self) -> F64 { 180 * @half_turns + @offset.to_degrees() }
 // quarters, which carries a zero offset's sign to whichever axis the angle is on. Reflecting, as
 // `unit_at_degrees` does, would give some of those zeros the other sign.
 fn Angle.unit(self) -> Complex {
-  is_clockwise = has_minus_sign(@half_turns)
-  Angle { half_turns, offset } = if is_clockwise { @times(-1) } else { self }
+  Angle { half_turns, offset } = mirrored_if_below(self, @half_turns)
   within_turn = half_turns % 2
   quarters = (2 * within_turn).round()
   rest = within_turn - quarters / 2
@@ -57,5 +56,5 @@ fn Angle.unit(self) -> Complex {
     Complex(re, im)
   }
 
-  if is_clockwise { unit.conj() } else { unit }
+  mirrored_if_below(unit, @half_turns)
 }

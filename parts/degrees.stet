@@ -12,7 +12,7 @@ const tiny_degrees = 1e-300
 // the angle's sign, and a real zero is positive.
 pub fn Complex.from_polar_degrees(magnitude: T, angle: T) -> Complex<T> {
   value = Complex<T>.nearest(counterclockwise(F64(magnitude), F64(angle.abs())))
-  if has_minus_sign(F64(angle)) { value.conj() } else { value }
+  mirrored_if_below(value, F64(angle))
 }
 
 // The angle mustn't have a minus sign.
@@ -49,8 +49,8 @@ fn unit_in_quadrant(degrees: F64) -> Complex {
 // Returns the angle from the positive real axis in degrees, from -180 to 180, with the same cut as
 // `arg`. On an axis or a diagonal, it's exactly a multiple of 45.
 pub fn Complex.arg_degrees(self) -> T {
-  degrees = T(upper_degrees(Complex(F64(@re), F64(@im.abs()))))
-  if has_minus_sign(F64(@im)) { -degrees } else { degrees }
+  // Mirroring negates an angle, just as it does an imaginary part.
+  @by_symmetry(z => Complex(0.0, upper_degrees(z))).im
 }
 
 fn upper_degrees(z: Complex) -> F64 {

@@ -25,7 +25,7 @@ pub fn Complex.powf(self, exponent: T) -> Complex<T> {
 // if it's negative, and NaN if it's zero.
 pub fn Complex.pow(self, exponent: Complex<T>) -> Complex<T> {
   // The exponent has to be mirrored whenever the base is.
-  mirrored = if has_minus_sign(F64(@im)) { exponent.conj() } else { exponent }
+  mirrored = mirrored_if_below(exponent, F64(@im))
   @by_symmetry(z => upper_pow(z, mirrored.to_f64()))
 }
 
