@@ -16,7 +16,7 @@ import math { pi }
 import ./parts/assumed
 import ./parts/lemmas
 import ./parts/numeral
-import ./parts/real { has_minus_sign, infinity, ln_2, nan, times_keeping_zero }
+import ./parts/real { has_minus_sign, infinity, ln_2, nan, times_keeping_zero, two_to_the_54 }
 import ./parts/syntax
 import ./parts/wide { Wide }
 

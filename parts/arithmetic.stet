@@ -68,7 +68,14 @@ fn extreme_quotient(z: Complex, w: Complex) -> Complex {
 }
 
 fn wide_quotient(z: ComplexOver<Wide>, w: ComplexOver<Wide>) -> Complex {
-  top = z.mul(w.conj())
+  over_abs_squared(z.mul(w.conj()), w)
+}
+
+// This isn't a quotient, since a product with 1 + 0i can change the sign of a zero.
+fn wide_reciprocal(z: ComplexOver<Wide>) -> Complex { over_abs_squared(z.conj(), z) }
+
+// Returns top / |w|^2.
+fn over_abs_squared(top: ComplexOver<Wide>, w: ComplexOver<Wide>) -> Complex {
   bottom = w.abs_squared()
   from_wide(ComplexOver(top.re.div(bottom), top.im.div(bottom)))
 }

@@ -4,8 +4,9 @@
 part of complex
 
 // An angle below this may be subnormal in radians, where it would lose digits. It's so small that
-// it equals its sine and its tangent.
-const tiny_degrees = 1e-300
+// in radians it equals its sine and its tangent. The limit has so much room on both sides that it
+// serves for an angle in either unit.
+const tiny_angle = 1e-300
 
 // Returns the number with this magnitude at an angle in degrees, which may have any size. A
 // multiple of 90 is exactly on an axis. If the magnitude is positive, an imaginary zero then has
@@ -17,7 +18,7 @@ pub fn Complex.from_polar_degrees(magnitude: T, angle: T) -> Complex<T> {
 
 // The angle mustn't have a minus sign.
 fn counterclockwise(magnitude: F64, degrees: F64) -> Complex {
-  if 0 < degrees < tiny_degrees {
+  if 0 < degrees < tiny_angle {
     return Complex(magnitude, (magnitude * degrees).to_radians())
   }
 
@@ -58,7 +59,10 @@ fn upper_degrees(z: Complex) -> F64 {
 
   proof tiny_slopes_are_acute(z)
   proof degrees_from_axes_are_principal(z)
-  if z.re.is_finite() and z.re > 0 and z.im / z.re < tiny_degrees {
+
+  // A tiny slope is itself the angle in radians, which could lose digits or vanish though the angle
+  // in degrees fits. Scaling such a slope scales its angle alike, so it's scaled up to convert it.
+  if z.re.is_finite() and z.re > 0 and z.im / z.re < tiny_angle {
     return (z.im * two_to_the_54).atan2(z.re).to_degrees() / two_to_the_54
   }
 

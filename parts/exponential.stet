@@ -36,6 +36,6 @@ fn ln_abs(z: Complex) -> F64 {
   magnitude = z.abs()
   if 0.5 < magnitude < 2 { return real.squares_minus_one(z.re, z.im).log1p() / 2 }
   if magnitude == infinity { return (z / 2).abs().ln() + ln_2 }
-  if magnitude < F64.smallest_normal() { return (z * (1.0).ldexp(54)).abs().ln() - 54 * ln_2 }
+  if magnitude < F64.smallest_normal() { return (z * two_to_the_54).abs().ln() - 54 * ln_2 }
   magnitude.ln()
 }

@@ -19,6 +19,8 @@ pub fn Complex.without_noise(self, tolerance: T, floor: T = 0) -> Complex<T> {
 fn cleared<T: Float + Ordered>(value: T, other: T, tolerance: T, floor: T) -> T {
   is_noise =
     value.abs() < floor or is_negligible(F64(value.abs()), F64(other.abs()), F64(tolerance))
+
+  // The value is finite, so multiplying by 0 gives a zero of its sign, on the same side of a cut.
   if is_noise { value * 0 } else { value }
 }
 

@@ -125,8 +125,3 @@ fn repeated_product<N: Arithmetic>(z: ComplexOver<N>, count: u64) -> ComplexOver
 
   power
 }
-
-fn wide_reciprocal(z: ComplexOver<Wide>) -> Complex {
-  bottom = z.abs_squared()
-  from_wide(ComplexOver(z.re.div(bottom), z.im.neg().div(bottom)))
-}

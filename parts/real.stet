@@ -4,6 +4,9 @@ pub const infinity: F64 = F64.infinity()
 pub const nan: F64 = F64.nan()
 pub const ln_2 = 0.6931471805599453
 
+// Multiplying by this is exact, and takes any subnormal number into the normal range.
+pub const two_to_the_54: F64 = (1.0).ldexp(54)
+
 // e to this power is well short of overflowing.
 pub const safe_exponent: F64 = 700
 

@@ -9,8 +9,6 @@ pub type Degree = Int where it >= 1
 // of 2^degree.
 const largest_scaled_degree = 1000
 
-const two_to_the_54: F64 = (1.0).ldexp(54)
-
 // Returns the square root whose real part isn't negative. The cut is the negative real axis, so
 // -4 + 0i gives 2i and -4 - 0i gives -2i.
 pub fn Complex.sqrt(self) -> Complex<T> { @by_symmetry(upper_sqrt) }

@@ -6,6 +6,7 @@ part wide_range
 import ../complex { Arithmetic }
 import ./assumed
 import ./lemmas
+import ./real { two_to_the_54 }
 
 // The finite number fraction * 2^exponent, where the fraction is zero or has a magnitude from 0.5
 // to 1. The exponent is a whole number, and is a float because a large power would overflow an Int.

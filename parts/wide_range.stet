@@ -48,9 +48,7 @@ pub proof fn small_range(x: F64) {
   new_range(x)
 
   // As in `split_range`, the prover needs the size of a subnormal that has been scaled.
-  if x.abs() < 1e-300 {
-    lemmas.product_size(x, 18_014_398_509_481_984, 1e-300, 18_014_398_509_481_984)
-  }
+  if x.abs() < 1e-300 { lemmas.product_size(x, two_to_the_54, 1e-300, two_to_the_54) }
 }
 
 pub proof fn negation_range(x: Wide, range: F64, limit: F64) {
@@ -166,7 +164,7 @@ proof fn split_range(x: F64) {
 
   // The prover needs to know the size of a subnormal that has been scaled into the normal range.
   if x.abs() < 1e-300 {
-    lemmas.product_size(x, 18_014_398_509_481_984, 1e-300, 18_014_398_509_481_984)
-    prove (x * 18_014_398_509_481_984).abs() < 0.5
+    lemmas.product_size(x, two_to_the_54, 1e-300, two_to_the_54)
+    prove (x * two_to_the_54).abs() < 0.5
   }
 }
