@@ -54,12 +54,3 @@ pub fn Complex.to_f64(self) -> Complex<F64> { Complex(F64(@re), F64(@im)) }
 
 // Returns the nearest number with parts of this type, as in `Complex<F32>.nearest(z)`.
 pub fn Complex.nearest(z: Complex<F64>) -> Complex<T> { Complex(T(z.re), T(z.im)) }
-
-// Prints as 3+4i. A zero keeps its sign, since that picks the side of a branch cut.
-Complex<T> is Shown {
-  fn text(self) -> Text {
-    re_sign = if has_minus_sign(F64(@re)) { "-" } else { "" }
-    im_sign = if has_minus_sign(F64(@im)) { "-" } else { "+" }
-    "{re_sign}{@re.abs()}{im_sign}{@im.abs()}i"
-  }
-}

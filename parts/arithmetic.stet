@@ -75,7 +75,7 @@ fn wide_quotient(z: ComplexOver<Wide>, w: ComplexOver<Wide>) -> Complex {
 fn wide_reciprocal(z: ComplexOver<Wide>) -> Complex { over_abs_squared(z.conj(), z) }
 
 // Returns top / |w|^2.
-fn over_abs_squared(top: ComplexOver<Wide>, w: ComplexOver<Wide>) -> Complex {
+inline fn over_abs_squared(top: ComplexOver<Wide>, w: ComplexOver<Wide>) -> Complex {
   bottom = w.abs_squared()
   from_wide(ComplexOver(top.re.div(bottom), top.im.div(bottom)))
 }

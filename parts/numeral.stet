@@ -1,7 +1,6 @@
-// Writes a float to a chosen precision. It's rounded from its exact value, since the shortest
-// digits that identify it are already rounded: 2.675 is really 2.67499999999999982...
+// Writes a float's size to a chosen precision. It's rounded from its exact value, since the
+// shortest digits that identify it are already rounded: 2.675 is really 2.67499999999999982...
 import big
-import ./real { has_minus_sign }
 
 // The number 0.digits * 10^point. The digits don't start or end with 0, and so zero has none.
 type Numeral { digits: Text, point: Int }
@@ -9,18 +8,16 @@ type Numeral { digits: Text, point: Int }
 const zero = Numeral { digits: "", point: 0 }
 const hidden_bit: u64 = 1 << 52
 
-// Returns x to this many significant digits.
+// Returns |x| to this many significant digits.
 pub fn to_digits(x: F64, count: Int) -> Text { written(x, exact => exact.rounded(count)) }
 
-// Returns x to this many decimal places.
+// Returns |x| to this many decimal places.
 pub fn to_places(x: F64, places: Int) -> Text {
   written(x, exact => exact.rounded(exact.point + places))
 }
 
 fn written(x: F64, round: pure fn(Numeral) -> Numeral) -> Text {
-  sign = if has_minus_sign(x) { "-" } else { "" }
-  size = if x.is_finite() { round(exact_size(x)).laid_out() } else { "{x.abs()}" }
-  "{sign}{size}"
+  if x.is_finite() { round(exact_size(x)).laid_out() } else { "{x.abs()}" }
 }
 
 // Returns every digit of |x|, which has to be finite. There are at most 767.

@@ -10,7 +10,15 @@ pub trait Whole: Arithmetic + Shown {
 }
 
 // Returns text such as `3-4i`.
-pub fn ComplexOver.rectangular_text<T: Whole>(self) -> Text { rectangular("{@re}", "{@im}", :i) }
+pub fn ComplexOver.rectangular_text<T: Whole>(self) -> Text {
+  (re, im) = ("{@re}", "{@im}")
+  rectangular(split_sign(re), split_sign(im), :i)
+}
+
+fn split_sign(whole: Str) -> Signed<Str> {
+  size = whole.strip_prefix("-") else return Signed { is_negative: false, size: whole }
+  Signed { is_negative: true, size }
+}
 
 // Reads any rectangular form that `Complex.parse` does, if its numbers are plain digits.
 pub fn ComplexOver.parse<T: Whole>(text: Str) -> ComplexOver<T> fails ParseError {
@@ -21,8 +29,7 @@ pub fn ComplexOver.parse<T: Whole>(text: Str) -> ComplexOver<T> fails ParseError
 
 // The sign is read with the digits, since the size of a type's least value doesn't fit in it.
 fn to_whole<T: Whole>(number: syntax.Number) -> T fails ParseError {
-  sign = if number.is_negative { "-" } else { "" }
-  T.from_digits("{sign}{number.size}") else fail :too_large
+  T.from_digits("{sign_text(number.is_negative)}{number.size}") else fail :too_large
 }
 
 pub i8 is Whole {
