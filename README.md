@@ -256,7 +256,7 @@ fn main() {
 ## What's proved
 
 The claims are in proved.stet, apart from the one about the size of `roots`. Their steps are in
-proofs/, parts/wide_range.stet and parts/lemmas.stet.
+proofs/.
 
 - With parts of any signed integer type or `big.Integer`, `ComplexOver`'s arithmetic is exact unless
   it panics. It can't panic if the parts are no larger than 7 for i8, 127 for i16, 32,767 for i32,
@@ -287,7 +287,7 @@ proofs/, parts/wide_range.stet and parts/lemmas.stet.
   to 1e18 in size, and the tolerance is from 1e-18 to 1.
 
 The prover can't see inside Stet's real functions, such as `hypot`, `atan2` and `ldexp`. So the
-following are proved for F64 alone, and assume the rules about those in parts/assumed.stet.
+following are proved for F64 alone, and assume the rules about those in proofs/assumed.stet.
 
 - A product of finite numbers never has a NaN part, and it's finite if its true magnitude is under
   2^1020, which is a sixteenth of the largest float.
@@ -309,7 +309,7 @@ following are proved for F64 alone, and assume the rules about those in parts/as
 
 ## What's only tested
 
-- The rules in parts/assumed.stet.
+- The rules in proofs/assumed.stet.
 - The accuracy above. Apart from the two round trips, no proof says that a float result is near its
   true value. test/accuracy.py compares random inputs with mpmath, from the whole range, on the axes
   and on both sides of each cut.

@@ -9,16 +9,16 @@ pub module
 part parts/any_number, parts/arithmetic, parts/symmetry, parts/polar, parts/angle, parts/degrees
 part parts/roots, parts/powers, parts/diagonals, parts/exponential, parts/trigonometry
 part parts/inverses, parts/noise, parts/reading, parts/writing, parts/whole
-part proofs/square_root, proofs/cuts, proofs/overflow, proofs/noise
+part proofs/overflow, proofs/polar, proofs/square_root, proofs/cuts, proofs/noise
 
 import big
 import math { pi }
-import ./parts/assumed
-import ./parts/lemmas
 import ./parts/numeral
 import ./parts/real { has_minus_sign, infinity, ln_2, nan, times_keeping_zero, two_to_the_54 }
 import ./parts/syntax
-import ./parts/wide { Wide }
+import ./proofs/assumed
+import ./proofs/lemmas
+import ./wide { Wide }
 
 // The number re + im * i, where T is F64 or F32. It has `+`, `-`, `*` and `/`, with a real number
 // on either side too. That counts as the nearest T, so for an F32 number and an F64 x, write

@@ -2,8 +2,8 @@
 import big
 import math { pi }
 import ./complex { Arithmetic, Complex, ComplexOver, Degree, Digits, Places, Unit }
-import ./parts/assumed
-import ./parts/real { has_minus_sign, times_keeping_zero }
+import ./parts/real { has_minus_sign }
+import ./proofs/assumed
 
 // A claim's own arithmetic is exact, so these say that a call which returns has lost nothing.
 pub proof fn integers_are_exact(z: ComplexOver<Int>, w: ComplexOver<Int>) {
@@ -203,27 +203,7 @@ pub proof fn polar_form_converts_back(z: Complex) {
 
   claim (back.re - z.re).abs() <= 4e-15 * size and (back.im - z.im).abs() <= 4e-15 * size
 
-  spec (cos, sin) = (angle.cos_full_range(), angle.sin_full_range())
-  prove size <= magnitude <= 2 * size
-  prove (cos - z.re / magnitude).abs() <= 1e-15 and (sin - z.im / magnitude).abs() <= 1e-15
-  stretches_back(cos, z.re, magnitude, size)
-  stretches_back(sin, z.im, magnitude, size)
-  prove identical(
-    back,
-    Complex(times_keeping_zero(cos, magnitude), times_keeping_zero(sin, magnitude)),
-  )
-}
-
-proof fn stretches_back(unit: F64, part: F64, magnitude: F64, size: F64) {
-  require part.abs() <= size, 1e-18 <= size <= 1e18, size <= magnitude <= 2 * size
-  require (unit - part / magnitude).abs() <= 1e-15
-
-  claim unit.is_finite() and (times_keeping_zero(unit, magnitude) - part).abs() <= 4e-15 * size
-
-  prove unit.is_finite()
-  prove unit.abs() <= 2
-  prove (unit * magnitude - part).abs() <= 3.5e-15 * size
-  prove times_keeping_zero(unit, magnitude) == unit * magnitude
+  complex.round_trip_is_near(z)
 }
 
 pub proof fn angles_are_principal(z: Complex) {
@@ -286,7 +266,7 @@ pub proof fn products_do_not_overflow(
   }
 
   complex.product_fits(z, w, F64(z_exponent), F64(w_exponent))
-  exponents_as_floats(z_exponent, w_exponent)
+  complex.exponents_as_floats(z_exponent, w_exponent)
 }
 
 // Whether a part of z is at least half of 2^exponent in size.
@@ -306,14 +286,8 @@ pub proof fn quotients_do_not_overflow(
   claim not (z / w).re.is_nan() and not (z / w).im.is_nan()
   claim if z_exponent - w_exponent <= 1019 { (z / w).is_finite() }
 
-  exponents_as_floats(z_exponent, w_exponent)
+  complex.exponents_as_floats(z_exponent, w_exponent)
   complex.quotient_fits(z, w, F64(z_exponent), F64(w_exponent))
-}
-
-proof fn exponents_as_floats(a: Exponent, b: Exponent) {
-  claim if a <= b { F64(a) <= F64(b) }
-  claim if a + b <= 1022 { F64(a) + F64(b) <= 1022.1 }
-  claim if a - b <= 1019 { F64(a) - F64(b) <= 1019.1 }
 }
 
 // A real number has no imaginary zero that could cancel the sign of z's.
@@ -488,7 +462,7 @@ pub proof fn clearing_only_clears(z: Complex<F64>, tolerance: F64, floor: F64) {
   claim only_clears(z, tolerance, floor)
   claim identical(z.conj().without_noise(tolerance, floor), quiet.conj())
 
-  prove if z.is_finite() { identical(-z.im * 0, -(z.im * 0)) }
+  complex.sizes_and_zeros_mirror(z.im)
 }
 
 pub proof fn clearing_only_clears_in_f32(z: Complex<F32>, tolerance: F32, floor: F32) {
@@ -497,8 +471,7 @@ pub proof fn clearing_only_clears_in_f32(z: Complex<F32>, tolerance: F32, floor:
   claim only_clears(z, tolerance, floor)
   claim identical(z.conj().without_noise(tolerance, floor), quiet.conj())
 
-  prove identical((-z.im).abs(), z.im.abs())
-  prove if z.is_finite() { identical(-z.im * 0, -(z.im * 0)) }
+  complex.sizes_and_zeros_mirror(z.im)
 }
 
 pub proof fn clearing_again_changes_nothing(z: Complex<F64>, tolerance: F64, floor: F64) {
@@ -506,10 +479,7 @@ pub proof fn clearing_again_changes_nothing(z: Complex<F64>, tolerance: F64, flo
 
   claim identical(quiet.without_noise(tolerance, floor), quiet)
 
-  if not z.is_finite() { return }
-  prove identical(quiet.re, z.re) or quiet.re == 0
-  prove if quiet.re == 0 { identical(quiet.re * 0, quiet.re) }
-  prove if quiet.im == 0 { identical(quiet.im * 0, quiet.im) }
+  complex.clearing_settles(z, tolerance, floor)
 }
 
 pub proof fn clearing_again_changes_nothing_in_f32(z: Complex<F32>, tolerance: F32, floor: F32) {
@@ -517,10 +487,7 @@ pub proof fn clearing_again_changes_nothing_in_f32(z: Complex<F32>, tolerance: F
 
   claim identical(quiet.without_noise(tolerance, floor), quiet)
 
-  if not z.is_finite() { return }
-  prove identical(quiet.re, z.re) or quiet.re == 0
-  prove if quiet.re == 0 { identical(quiet.re * 0, quiet.re) }
-  prove if quiet.im == 0 { identical(quiet.im * 0, quiet.im) }
+  complex.clearing_settles(z, tolerance, floor)
 }
 
 // The harm would be to lose a real signal, and take it for noise.

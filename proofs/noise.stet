@@ -37,6 +37,22 @@ proof fn ratios_are_bounded(size: F64, other_size: F64, tolerance: F64) {
   if 0 < tolerance <= 0.7 { lemmas.quotient_grows(size, 1, size, tolerance) }
 }
 
+internal proof fn sizes_and_zeros_mirror<T: Float + Ordered>(x: T) {
+  claim identical((-x).abs(), x.abs())
+  claim if x.is_finite() { identical(-x * 0, -(x * 0)) }
+}
+
+internal proof fn clearing_settles<T: Float + Ordered>(z: Complex<T>, tolerance: T, floor: T) {
+  spec quiet = z.without_noise(tolerance, floor)
+
+  claim identical(quiet.without_noise(tolerance, floor), quiet)
+
+  if not z.is_finite() { return }
+  prove identical(quiet.re, z.re) or quiet.re == 0
+  prove if quiet.re == 0 { identical(quiet.re * 0, quiet.re) }
+  prove if quiet.im == 0 { identical(quiet.im * 0, quiet.im) }
+}
+
 internal proof fn part_follows_tolerance(value: F64, other: F64, tolerance: F64) {
   spec limit = tolerance * (value * value + other * other).sqrt()
 

@@ -18,6 +18,15 @@ spec fn is_under(z: ComplexOver<Wide>, limit: F64) -> Bool {
   z.re.is_under(limit) and z.im.is_under(limit)
 }
 
+// proved.stet counts exponents in Ints, and a Wide counts them in floats.
+internal proof fn exponents_as_floats(a: Int, b: Int) {
+  require -1100 <= a <= 1100, -1100 <= b <= 1100
+
+  claim if a <= b { F64(a) <= F64(b) }
+  claim if a + b <= 1022 { F64(a) + F64(b) <= 1022.1 }
+  claim if a - b <= 1019 { F64(a) - F64(b) <= 1019.1 }
+}
+
 internal proof fn product_fits(z: Complex, w: Complex, z_limit: F64, w_limit: F64) {
   require assumed.ldexp_scales(), z.is_finite(), w.is_finite()
   require z_limit.abs() <= 1101, w_limit.abs() <= 1101

@@ -1,7 +1,7 @@
 // What some of the proofs assume of Stet's real functions, which the prover can't see inside. Each
 // rule is an ordinary function, so that assumed.tests can try it on the real thing.
 import math { pi }
-import ./real { has_minus_sign }
+import ../parts/real { has_minus_sign }
 
 pub spec fn hypot_is_bounded() -> Bool {
   every x: F64, y: F64 { is_bounded_hypot(x, y, x.hypot(y)) }

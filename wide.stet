@@ -1,12 +1,15 @@
 // Floats whose exponent has no limit. A formula that's worked out in these rounds just as it does
 // in F64s, but none of its steps can overflow or underflow.
+//
+// This module is private. It isn't in parts/ because a module's parts have to be in or below its
+// folder, and its proofs are in proofs/ with all the others.
 
-part wide_range
+part proofs/wide_range
 
-import ../complex { Arithmetic }
-import ./assumed
-import ./lemmas
-import ./real { two_to_the_54 }
+import ./complex { Arithmetic }
+import ./parts/real { two_to_the_54 }
+import ./proofs/assumed
+import ./proofs/lemmas
 
 // The finite number fraction * 2^exponent, where the fraction is zero or has a magnitude from 0.5
 // to 1. The exponent is a whole number, and is a float because a large power would overflow an Int.
