@@ -9,12 +9,15 @@ pub module
 part parts/any_number, parts/arithmetic, parts/symmetry, parts/polar, parts/angle, parts/degrees
 part parts/roots, parts/powers, parts/diagonals, parts/exponential, parts/trigonometry
 part parts/inverses, parts/noise, parts/reading, parts/writing, parts/whole
-part proofs/overflow, proofs/polar, proofs/square_root, proofs/cuts, proofs/noise
+part proofs/overflow, proofs/polar, proofs/degrees, proofs/square_root, proofs/inverses
+part proofs/noise
 
 import big
 import math { pi }
 import ./parts/numeral
-import ./parts/real { has_minus_sign, infinity, ln_2, nan, times_keeping_zero, two_to_the_54 }
+import ./parts/real {
+  has_minus_sign, infinity, is_plus, is_up_to, ln_2, nan, times_keeping_zero, two_to_the_54,
+}
 import ./parts/syntax
 import ./proofs/assumed
 import ./proofs/lemmas

@@ -247,7 +247,7 @@ spec fn has_sign(x: F64, is_minus: Bool) -> Bool {
 pub type Exponent = Int where -1100 <= it <= 1100
 
 // Whether each part of z is under 2^exponent in size. `frexp` gives the least such exponent.
-spec fn is_under(z: Complex, exponent: Int) -> Bool {
+spec fn is_under_exponent(z: Complex, exponent: Int) -> Bool {
   (z.re == 0 or z.re.frexp().1 <= exponent) and (z.im == 0 or z.im.frexp().1 <= exponent)
 }
 
@@ -261,7 +261,9 @@ pub proof fn products_do_not_overflow(
   require assumed.ldexp_scales(), z.is_finite(), w.is_finite()
 
   claim not (z * w).re.is_nan() and not (z * w).im.is_nan()
-  claim if is_under(z, z_exponent) and is_under(w, w_exponent) and z_exponent + w_exponent <= 1022 {
+  claim if is_under_exponent(z, z_exponent)
+      and is_under_exponent(w, w_exponent)
+      and z_exponent + w_exponent <= 1022 {
     (z * w).is_finite()
   }
 
@@ -270,7 +272,7 @@ pub proof fn products_do_not_overflow(
 }
 
 // Whether a part of z is at least half of 2^exponent in size.
-spec fn reaches(z: Complex, exponent: Int) -> Bool {
+spec fn reaches_exponent(z: Complex, exponent: Int) -> Bool {
   (z.re != 0 and z.re.frexp().1 >= exponent) or (z.im != 0 and z.im.frexp().1 >= exponent)
 }
 
@@ -281,7 +283,7 @@ pub proof fn quotients_do_not_overflow(
   w_exponent: Exponent,
 ) {
   require assumed.ldexp_scales(), z.is_finite(), w.is_finite()
-  require is_under(z, z_exponent), reaches(w, w_exponent)
+  require is_under_exponent(z, z_exponent), reaches_exponent(w, w_exponent)
 
   claim not (z / w).re.is_nan() and not (z / w).im.is_nan()
   claim if z_exponent - w_exponent <= 1019 { (z / w).is_finite() }

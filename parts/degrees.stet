@@ -69,6 +69,7 @@ fn upper_degrees(z: Complex) -> F64 {
   angle_of(z).degrees()
 }
 
+// Whether z has an angle on the upper side of the real axis, and `atan2` does as we assume.
 spec fn has_upper_angle(z: Complex) -> Bool {
   assumed.atan2_keeps_quadrants() and not z.re.is_nan() and is_plus(z.im)
 }

@@ -30,7 +30,9 @@ pub fn Complex.acosh(self) -> Complex<T> { @by_symmetry(z => swapped(upper_acos(
 pub fn Complex.atanh(self) -> Complex<T> { @by_symmetry(upper_atanh) }
 
 fn upper_asin(z: Complex) -> Complex {
-  claim if is_covered(z) { result.re.abs() <= pi / 2 and is_plus(result.im) }
+  claim if assumed.signs_are_sound() and is_finite_upper(z) {
+    result.re.abs() <= pi / 2 and is_plus(result.im)
+  }
 
   proof far_logarithm_is_plus(z)
   proof kahan_roots_are_in_quadrants(z)
@@ -42,7 +44,9 @@ fn upper_asin(z: Complex) -> Complex {
 }
 
 fn upper_acos(z: Complex) -> Complex {
-  claim if is_covered(z) { is_up_to(result.re, pi) and is_plus(-result.im) }
+  claim if assumed.signs_are_sound() and is_finite_upper(z) {
+    is_up_to(result.re, pi) and is_plus(-result.im)
+  }
 
   proof far_logarithm_is_plus(z)
   proof kahan_roots_are_in_quadrants(z)
@@ -59,7 +63,7 @@ fn asin_height(below: Complex, above: Complex) -> F64 {
 }
 
 fn upper_atanh(z: Complex) -> Complex {
-  claim if is_covered(z) { is_up_to(result.im, pi / 2) }
+  claim if assumed.signs_are_sound() and is_finite_upper(z) { is_up_to(result.im, pi / 2) }
 
   if z.re == 0 { return Complex(z.re, z.im.atan()) }
   if z.is_nan() { return undefined }
@@ -84,12 +88,5 @@ fn upper_atanh(z: Complex) -> Complex {
 
 fn is_far(z: Complex) -> Bool { z.re.abs() > far or z.im.abs() > far }
 
-// Whether x is 0.0 or more, and not -0.0.
-spec fn is_plus(x: F64) -> Bool { x >= 0 and not has_minus_sign(x) }
-
-spec fn is_up_to(x: F64, limit: F64) -> Bool { is_plus(x) and x <= limit }
-
-// Whether the claims above apply to z.
-spec fn is_covered(z: Complex) -> Bool {
-  assumed.signs_are_sound() and z.is_finite() and is_plus(z.im)
-}
+// Whether z is finite, and is above the real axis or on its upper side.
+spec fn is_finite_upper(z: Complex) -> Bool { z.is_finite() and is_plus(z.im) }

@@ -13,6 +13,12 @@ pub const safe_exponent: F64 = 700
 // Unlike `x < 0`, this is true of -0.0. It's false of every NaN.
 pub fn has_minus_sign(x: F64) -> Bool { (x.bits() >> 63) == 1 }
 
+// Whether x is 0.0 or more, and not -0.0.
+pub spec fn is_plus(x: F64) -> Bool { x >= 0 and not has_minus_sign(x) }
+
+// Whether x is from 0.0 to the limit, and not -0.0.
+pub spec fn is_up_to(x: F64, limit: F64) -> Bool { is_plus(x) and x <= limit }
+
 // Returns x * factor, but zero if x is zero, even when the factor is infinite or NaN.
 pub fn times_keeping_zero(x: F64, factor: F64) -> F64 {
   x * if x == 0 { (1.0).copysign(factor) } else { factor }

@@ -10,11 +10,11 @@ spec fn are_parts_under(z: Complex, limit: F64) -> Bool {
 
 spec fn has_no_nan(z: Complex) -> Bool { not z.re.is_nan() and not z.im.is_nan() }
 
-spec fn is_sound(z: ComplexOver<Wide>, range: F64) -> Bool {
+spec fn are_wides_sound(z: ComplexOver<Wide>, range: F64) -> Bool {
   z.re.is_sound(range) and z.im.is_sound(range)
 }
 
-spec fn is_under(z: ComplexOver<Wide>, limit: F64) -> Bool {
+spec fn are_wides_under(z: ComplexOver<Wide>, limit: F64) -> Bool {
   z.re.is_under(limit) and z.im.is_under(limit)
 }
 
@@ -47,17 +47,18 @@ internal proof fn product_fits(z: Complex, w: Complex, z_limit: F64, w_limit: F6
 proof fn widened_range(z: Complex, limit: F64) {
   require z.is_finite()
 
-  claim is_sound(to_wide(z), 1101) and if are_parts_under(z, limit) { is_under(to_wide(z), limit) }
+  claim are_wides_sound(to_wide(z), 1101)
+    and if are_parts_under(z, limit) { are_wides_under(to_wide(z), limit) }
 
   wide.new_range(z.re)
   wide.new_range(z.im)
 }
 
 proof fn narrowed_range(z: ComplexOver<Wide>, limit: F64) {
-  require assumed.ldexp_scales(), is_sound(z, 8200)
+  require assumed.ldexp_scales(), are_wides_sound(z, 8200)
 
   claim has_no_nan(from_wide(z))
-  claim if is_under(z, limit) and limit <= 1024.5 { from_wide(z).is_finite() }
+  claim if are_wides_under(z, limit) and limit <= 1024.5 { from_wide(z).is_finite() }
 
   wide.to_f64_range(z.re)
   wide.to_f64_range(z.im)
@@ -69,12 +70,12 @@ proof fn wide_product_range(
   z_limit: F64,
   w_limit: F64,
 ) {
-  require assumed.ldexp_scales(), is_sound(z, 1101), is_sound(w, 1101)
+  require assumed.ldexp_scales(), are_wides_sound(z, 1101), are_wides_sound(w, 1101)
   require z_limit.abs() <= 1101, w_limit.abs() <= 1101
 
-  claim is_sound(z.mul(w), 3500)
-  claim if is_under(z, z_limit) and is_under(w, w_limit) {
-    is_under(z.mul(w), z_limit + w_limit + 2.1)
+  claim are_wides_sound(z.mul(w), 3500)
+  claim if are_wides_under(z, z_limit) and are_wides_under(w, w_limit) {
+    are_wides_under(z.mul(w), z_limit + w_limit + 2.1)
   }
 
   spec limit = z_limit + w_limit + 0.01
@@ -174,9 +175,9 @@ proof fn wide_quotient_fits(
   z_limit: F64,
   w_limit: F64,
 ) {
-  require assumed.ldexp_scales(), is_sound(z, 1101), is_sound(w, 1101)
+  require assumed.ldexp_scales(), are_wides_sound(z, 1101), are_wides_sound(w, 1101)
   require z_limit.abs() <= 1101, w_limit.abs() <= 1101
-  require is_under(z, z_limit), w.re.reaches(w_limit) or w.im.reaches(w_limit)
+  require are_wides_under(z, z_limit), w.re.reaches(w_limit) or w.im.reaches(w_limit)
 
   claim has_no_nan(wide_quotient(z, w))
   claim if z_limit - w_limit <= 1019.1 { wide_quotient(z, w).is_finite() }
@@ -184,7 +185,9 @@ proof fn wide_quotient_fits(
   spec size = wide.larger_exponent(w.re, w.im)
   spec (top, bottom) = (z.mul(w.conj()), w.abs_squared())
   spec (top_limit, bottom_limit) = (z_limit + size + 2.1, size + size - 1.01 - 0.01)
-  prove w_limit <= size <= 1101 and is_under(w, size) and (w.re.reaches(size) or w.im.reaches(size))
+  prove w_limit <= size <= 1101
+    and are_wides_under(w, size)
+    and (w.re.reaches(size) or w.im.reaches(size))
   wide.negation_range(w.im, 1101, size)
   wide_product_range(z, w.conj(), z_limit, size)
   wide.product_range(w.re, w.re, size, size)

@@ -3,9 +3,11 @@
 part of complex
 
 proof fn far_logarithm_is_plus(z: Complex) {
-  claim if is_covered(z) and is_far(z) { ln_abs(z) + ln_2 > 0 }
+  spec applies = assumed.signs_are_sound() and is_finite_upper(z) and is_far(z)
 
-  if not is_covered(z) or not is_far(z) { return }
+  claim if applies { ln_abs(z) + ln_2 > 0 }
+
+  if not applies { return }
   prove z.abs() > far
   prove (z / 2).is_finite() and max((z.re / 2).abs(), (z.im / 2).abs()) > 2
   prove (z / 2).abs() > 2
@@ -25,15 +27,16 @@ proof fn plus_ln_2(x: F64) {
 // Kahan's formulas never have opposite signs.
 proof fn kahan_roots_are_in_quadrants(z: Complex) {
   spec (below, above) = ((1 - z).sqrt(), (1 + z).sqrt())
+  spec applies = assumed.signs_are_sound() and is_finite_upper(z) and not is_far(z)
 
-  claim if is_covered(z) and not is_far(z) {
+  claim if applies {
     is_up_to(below.re.atan2(above.re), pi / 2)
       and is_up_to(2 * below.re.atan2(above.re), pi)
       and is_plus(plain_product(below, above).re)
       and is_plus(asin_height(below, above))
   }
 
-  if not is_covered(z) or is_far(z) { return }
+  if not applies { return }
   prove (1 - z).is_finite() and (1 + z).is_finite()
   prove below.is_finite() and is_plus(below.re) and is_plus(-below.im)
 
@@ -70,45 +73,4 @@ proof fn scaling_an_angle(angle: F64) {
   require is_up_to(angle, pi)
 
   claim is_up_to(angle / 2, pi / 2) and if angle <= pi / 2 { is_up_to(2 * angle, pi) }
-}
-
-proof fn tiny_slopes_are_acute(z: Complex) {
-  spec scaled = (z.im * two_to_the_54).atan2(z.re)
-
-  claim if has_upper_angle(z) and z.re > 0 { is_up_to(scaled.to_degrees() / two_to_the_54, 90) }
-
-  if not (has_upper_angle(z) and z.re > 0) { return }
-  prove is_plus(z.im * two_to_the_54)
-  prove is_up_to(scaled, pi / 2)
-  prove is_up_to(scaled.to_degrees(), 90)
-}
-
-proof fn degrees_from_axes_are_principal(z: Complex) {
-  claim if has_upper_angle(z) { is_upper_angle_of(z, angle_of(z).degrees()) }
-
-  if not has_upper_angle(z) { return }
-  prove lies_in_quadrant_of(angle_of(z), z)
-  quadrants_in_degrees(angle_of(z), z)
-}
-
-// Each offset stays within the quadrant that z is in.
-spec fn lies_in_quadrant_of(angle: Angle, z: Complex) -> Bool {
-  if has_minus_sign(z.re) {
-    (angle.half_turns == 0.5 and is_up_to(angle.offset, pi / 2))
-      or (angle.half_turns == 0.75 and angle.offset == 0)
-      or (angle.half_turns == 1 and is_up_to(-angle.offset, pi / 2))
-  } else {
-    (is_up_to(angle.half_turns, 0) and is_up_to(angle.offset, pi / 2))
-      or (angle.half_turns == 0.25 and angle.offset == 0)
-      or (angle.half_turns == 0.5 and is_up_to(-angle.offset, pi / 2))
-  }
-}
-
-proof fn quadrants_in_degrees(angle: Angle, z: Complex) {
-  require lies_in_quadrant_of(angle, z)
-
-  claim is_upper_angle_of(z, angle.degrees())
-
-  prove if is_up_to(angle.offset, pi / 2) { is_up_to(angle.offset.to_degrees(), 90) }
-  prove if is_up_to(-angle.offset, pi / 2) { is_up_to(-angle.offset.to_degrees(), 90) }
 }
