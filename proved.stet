@@ -1,9 +1,22 @@
 // Laws about the package. This file is only here for its proofs, and users can't import it.
+//
+//     1. Arithmetic with integers
+//     2. Arithmetic with floats
+//     3. Conjugates, square roots and the sides of the cuts
+//     4. Polar form, in radians and in degrees
+//     5. Clearing noise
+//     6. No float or text panics or hangs
+//
+// A law that needs steps ends by calling a lemma in proofs/, where the files go by subject. What a
+// law assumes of Stet's real functions is in proofs/assumed.stet. A few functions in parts/ have
+// claims of their own, which these laws build on.
 import big
 import math { pi }
 import ./complex { Arithmetic, Complex, ComplexOver, Degree, Digits, Places, Unit }
 import ./parts/real { has_minus_sign }
 import ./proofs/assumed
+
+// ---- 1. Arithmetic with integers ----
 
 // A claim's own arithmetic is exact, so these say that a call which returns has lost nothing.
 pub proof fn integers_are_exact(z: ComplexOver<Int>, w: ComplexOver<Int>) {
@@ -123,125 +136,7 @@ inline fn use_parts<T: Arithmetic>(parts: [T; 4]) {
   _ = (z.add(w), z.sub(w), z.mul(w), z.neg(), z.conj(), z.abs_squared())
 }
 
-// `identical` tells the two zeros apart, so this covers both sides of each cut. A NaN has no sign
-// to mirror.
-spec fn respects_conjugates<T: Float + Ordered>(z: Complex<T>, w: Complex<T>, n: Int) -> Bool {
-  identical(z.conj().reciprocal(), z.reciprocal().conj())
-    and identical(z.conj().sqrt(), z.sqrt().conj())
-    and identical(z.conj().exp(), z.exp().conj())
-    and identical(z.conj().ln(), z.ln().conj())
-    and identical(z.conj().sin(), z.sin().conj())
-    and identical(z.conj().cos(), z.cos().conj())
-    and identical(z.conj().tan(), z.tan().conj())
-    and identical(z.conj().sinh(), z.sinh().conj())
-    and identical(z.conj().cosh(), z.cosh().conj())
-    and identical(z.conj().tanh(), z.tanh().conj())
-    and identical(z.conj().asin(), z.asin().conj())
-    and identical(z.conj().acos(), z.acos().conj())
-    and identical(z.conj().atan(), z.atan().conj())
-    and identical(z.conj().asinh(), z.asinh().conj())
-    and identical(z.conj().acosh(), z.acosh().conj())
-    and identical(z.conj().atanh(), z.atanh().conj())
-    and identical(z.conj().powi(n), z.powi(n).conj())
-    and identical(z.conj().powf(w.re), z.powf(w.re).conj())
-    and identical(z.conj().pow(w.conj()), z.pow(w).conj())
-    and if n >= 1 { identical(z.conj().root(n), z.root(n).conj()) }
-}
-
-pub proof fn conjugates_are_respected(z: Complex<F64>, w: Complex<F64>, n: Int) {
-  require not z.im.is_nan()
-
-  claim respects_conjugates(z, w, n)
-}
-
-pub proof fn conjugates_are_respected_in_f32(z: Complex<F32>, w: Complex<F32>, n: Int) {
-  require not z.im.is_nan()
-
-  claim respects_conjugates(z, w, n)
-}
-
-// Those laws would still hold if a function took the wrong side on both sides. These say which side
-// it takes, and that it's the principal value's. Zeros count, since their sign is compared too.
-pub proof fn sqrt_is_principal(z: Complex) {
-  require assumed.hypot_is_bounded(), z.is_finite()
-
-  claim z.sqrt().is_finite()
-  claim not has_minus_sign(z.sqrt().re) and has_minus_sign(z.sqrt().im) == has_minus_sign(z.im)
-
-  // The part that can't be zero isn't, which on the cut is the one that shows the side.
-  claim if z.re > 0 { z.sqrt().re > 0 }
-  claim if z.re < 0 { z.sqrt().im != 0 }
-}
-
-pub proof fn squaring_undoes_sqrt(z: Complex) {
-  spec size = max(z.re.abs(), z.im.abs())
-  spec square = z.sqrt() * z.sqrt()
-
-  require assumed.hypot_is_bounded(), assumed.hypot_is_accurate(), assumed.ldexp_scales()
-  require 1e-18 <= size <= 1e18
-
-  claim (square.re - z.re).abs() <= 1e-13 * size and (square.im - z.im).abs() <= 1e-13 * size
-
-  complex.square_is_near(z)
-}
-
-// So a magnitude is never zero unless z is, and it's finite up to half of the largest float.
-pub proof fn magnitude_is_near_the_larger_part(z: Complex) {
-  spec size = max(z.re.abs(), z.im.abs())
-
-  require assumed.hypot_is_bounded(), z.is_finite()
-
-  claim size <= z.abs() <= 2 * size
-}
-
-pub proof fn polar_form_converts_back(z: Complex) {
-  spec size = max(z.re.abs(), z.im.abs())
-  spec (magnitude, angle) = (z.to_polar().0, z.to_polar().1)
-  spec back = Complex.from_polar(magnitude, angle)
-
-  require assumed.hypot_is_bounded(), assumed.sin_and_cos_undo_atan2(), 1e-18 <= size <= 1e18
-
-  claim (back.re - z.re).abs() <= 4e-15 * size and (back.im - z.im).abs() <= 4e-15 * size
-
-  complex.round_trip_is_near(z)
-}
-
-pub proof fn angles_are_principal(z: Complex) {
-  require assumed.atan2_keeps_quadrants(), not z.re.is_nan(), not z.im.is_nan()
-
-  claim z.arg().abs() <= pi and has_minus_sign(z.arg()) == has_minus_sign(z.im)
-  claim if z.re < 0 { z.arg().abs() >= pi / 2 }
-  claim if z.re > 0 { z.arg().abs() <= pi / 2 }
-  claim z.ln().im.abs() <= pi and has_minus_sign(z.ln().im) == has_minus_sign(z.im)
-  claim if z.re < 0 { z.ln().im.abs() >= pi / 2 }
-  claim if z.re > 0 { z.ln().im.abs() <= pi / 2 }
-}
-
-// These have their cuts on the real axis, where it's the imaginary part that jumps.
-pub proof fn inverses_are_principal_by_real_cuts(z: Complex) {
-  spec is_below = has_minus_sign(z.im)
-
-  require assumed.signs_are_sound(), z.is_finite()
-
-  claim z.asin().re.abs() <= pi / 2 and has_sign(z.asin().im, is_below)
-  claim 0 <= z.acos().re <= pi and has_sign(z.acos().im, not is_below)
-  claim z.acosh().re >= 0 and z.acosh().im.abs() <= pi and has_sign(z.acosh().im, is_below)
-  claim z.atanh().im.abs() <= pi / 2 and has_sign(z.atanh().im, is_below)
-}
-
-// These have theirs on the imaginary axis, where it's the real part.
-pub proof fn inverses_are_principal_by_imaginary_cuts(z: Complex) {
-  spec is_left = has_minus_sign(z.re)
-
-  require assumed.signs_are_sound(), z.is_finite()
-
-  claim z.asinh().im.abs() <= pi / 2 and has_sign(z.asinh().re, is_left)
-  claim z.atan().re.abs() <= pi / 2 and has_sign(z.atan().re, is_left)
-}
-
-spec fn has_sign(x: F64, is_minus: Bool) -> Bool {
-  not x.is_nan() and has_minus_sign(x) == is_minus
-}
+// ---- 2. Arithmetic with floats ----
 
 // Every float's exponent is in this range.
 pub type Exponent = Int where -1100 <= it <= 1100
@@ -334,43 +229,6 @@ pub proof fn f64_operands_count_as_the_nearest_f32(x: F64, z: Complex<F32>) {
   claim identical(x / z, near / z) and identical(z / x, z / near)
 }
 
-// Calls everything that takes a float, apart from `roots`, whose list could outgrow memory.
-fn use_floats<T: Float + Ordered>(z: Complex<T>, w: Complex<T>, n: Int, degree: Degree) {
-  _ = (z.is_zero(), z.is_finite(), z.is_infinite(), z.is_nan(), Complex<T>.nearest(z.to_f64()))
-  _ = (z + w, z - w, -z, z * w, z / w, z.conj(), z.reciprocal())
-  _ = (w.re + z, z + w.re, w.re - z, z - w.re, w.re * z, z * w.re, w.re / z, z / w.re)
-  _ = (z.abs(), z.arg(), z.to_polar(), Complex.from_polar(z.re, z.im))
-  _ = (z.arg_degrees(), Complex.from_polar_degrees(z.re, z.im))
-  _ = z.without_noise(w.re, w.im)
-  _ = (z.sqrt(), z.root(degree), z.powi(n), z.powf(w.re), z.pow(w), z.exp(), z.ln())
-  _ = (z.sin(), z.cos(), z.tan(), z.sinh(), z.cosh(), z.tanh())
-  _ = (z.asin(), z.acos(), z.atan(), z.asinh(), z.acosh(), z.atanh())
-}
-
-pub fn use_f64s(z: Complex<F64>, w: Complex<F64>, n: Int, degree: Degree) {
-  claim never panics
-  claim terminates
-
-  use_floats(z, w, n, degree)
-}
-
-pub fn use_f32s(z: Complex<F32>, w: Complex<F32>, n: Int, degree: Degree) {
-  claim never panics
-  claim terminates
-
-  use_floats(z, w, n, degree)
-}
-
-// This covers `roots` too, for a list that's sure to be short enough.
-pub fn use_roots(z: Complex<F64>, narrow: Complex<F32>, degree: Degree) {
-  require degree <= 1_000_000
-
-  claim never panics
-  claim terminates
-
-  _ = (z.roots(degree), narrow.roots(degree))
-}
-
 // So what's proved of a product or a quotient in F64 is true in F32, up to that last rounding.
 pub proof fn f32s_are_rounded_once(z: Complex<F32>, w: Complex<F32>) {
   claim identical(z * w, Complex<F32>.nearest(z.to_f64() * w.to_f64()))
@@ -378,41 +236,128 @@ pub proof fn f32s_are_rounded_once(z: Complex<F32>, w: Complex<F32>) {
   claim identical(z.abs(), F32(z.to_f64().abs())) and identical(z.arg(), F32(z.to_f64().arg()))
 }
 
-// Reading may refuse a text, but it always gives an answer.
-pub fn read_any_text(text: Str) {
-  claim never panics
-  claim terminates
+// ---- 3. Conjugates, square roots and the sides of the cuts ----
 
-  _ = Complex<F64>.parse(text) catch _ {}
-  _ = Complex<F32>.parse(text) catch _ {}
-  _ = ComplexOver<i8>.parse(text) catch _ {}
-  _ = ComplexOver<i16>.parse(text) catch _ {}
-  _ = ComplexOver<i32>.parse(text) catch _ {}
-  _ = ComplexOver<Int>.parse(text) catch _ {}
-  _ = ComplexOver<i128>.parse(text) catch _ {}
+// `identical` tells the two zeros apart, so this covers both sides of each cut. A NaN has no sign
+// to mirror.
+spec fn respects_conjugates<T: Float + Ordered>(z: Complex<T>, w: Complex<T>, n: Int) -> Bool {
+  identical(z.conj().reciprocal(), z.reciprocal().conj())
+    and identical(z.conj().sqrt(), z.sqrt().conj())
+    and identical(z.conj().exp(), z.exp().conj())
+    and identical(z.conj().ln(), z.ln().conj())
+    and identical(z.conj().sin(), z.sin().conj())
+    and identical(z.conj().cos(), z.cos().conj())
+    and identical(z.conj().tan(), z.tan().conj())
+    and identical(z.conj().sinh(), z.sinh().conj())
+    and identical(z.conj().cosh(), z.cosh().conj())
+    and identical(z.conj().tanh(), z.tanh().conj())
+    and identical(z.conj().asin(), z.asin().conj())
+    and identical(z.conj().acos(), z.acos().conj())
+    and identical(z.conj().atan(), z.atan().conj())
+    and identical(z.conj().asinh(), z.asinh().conj())
+    and identical(z.conj().acosh(), z.acosh().conj())
+    and identical(z.conj().atanh(), z.atanh().conj())
+    and identical(z.conj().powi(n), z.powi(n).conj())
+    and identical(z.conj().powf(w.re), z.powf(w.re).conj())
+    and identical(z.conj().pow(w.conj()), z.pow(w).conj())
+    and if n >= 1 { identical(z.conj().root(n), z.root(n).conj()) }
 }
 
-// big splits a long number in halves recursively, and the prover doesn't follow how deep that goes.
-pub fn read_any_big_text(text: Str) {
-  claim never panics except ["deep recursion"]
-  claim terminates
+pub proof fn conjugates_are_respected(z: Complex<F64>, w: Complex<F64>, n: Int) {
+  require not z.im.is_nan()
 
-  _ = ComplexOver<big.Integer>.parse(text) catch _ {}
+  claim respects_conjugates(z, w, n)
 }
 
-// This uses big too, for the exact digits of a float.
-pub fn write_any_float(
-  z: Complex<F64>,
-  narrow: Complex<F32>,
-  digits: Digits,
-  places: Places,
-  unit: Unit,
-) {
-  claim never panics except ["deep recursion"]
-  claim terminates
+pub proof fn conjugates_are_respected_in_f32(z: Complex<F32>, w: Complex<F32>, n: Int) {
+  require not z.im.is_nan()
 
-  _ = (z.rectangular_text(digits, unit), z.polar_text(digits, places))
-  _ = (narrow.rectangular_text(digits, unit), narrow.polar_text(digits, places))
+  claim respects_conjugates(z, w, n)
+}
+
+// Those laws would still hold if a function took the wrong side on both sides. These say which side
+// it takes, and that it's the principal value's. Zeros count, since their sign is compared too.
+pub proof fn sqrt_is_principal(z: Complex) {
+  require assumed.hypot_is_bounded(), z.is_finite()
+
+  claim z.sqrt().is_finite()
+  claim not has_minus_sign(z.sqrt().re) and has_minus_sign(z.sqrt().im) == has_minus_sign(z.im)
+
+  // The part that can't be zero isn't, which on the cut is the one that shows the side.
+  claim if z.re > 0 { z.sqrt().re > 0 }
+  claim if z.re < 0 { z.sqrt().im != 0 }
+}
+
+pub proof fn squaring_undoes_sqrt(z: Complex) {
+  spec size = max(z.re.abs(), z.im.abs())
+  spec square = z.sqrt() * z.sqrt()
+
+  require assumed.hypot_is_bounded(), assumed.hypot_is_accurate(), assumed.ldexp_scales()
+  require 1e-18 <= size <= 1e18
+
+  claim (square.re - z.re).abs() <= 1e-13 * size and (square.im - z.im).abs() <= 1e-13 * size
+
+  complex.square_is_near(z)
+}
+
+// These have their cuts on the real axis, where it's the imaginary part that jumps.
+pub proof fn inverses_are_principal_by_real_cuts(z: Complex) {
+  spec is_below = has_minus_sign(z.im)
+
+  require assumed.signs_are_sound(), z.is_finite()
+
+  claim z.asin().re.abs() <= pi / 2 and has_sign(z.asin().im, is_below)
+  claim 0 <= z.acos().re <= pi and has_sign(z.acos().im, not is_below)
+  claim z.acosh().re >= 0 and z.acosh().im.abs() <= pi and has_sign(z.acosh().im, is_below)
+  claim z.atanh().im.abs() <= pi / 2 and has_sign(z.atanh().im, is_below)
+}
+
+// These have theirs on the imaginary axis, where it's the real part.
+pub proof fn inverses_are_principal_by_imaginary_cuts(z: Complex) {
+  spec is_left = has_minus_sign(z.re)
+
+  require assumed.signs_are_sound(), z.is_finite()
+
+  claim z.asinh().im.abs() <= pi / 2 and has_sign(z.asinh().re, is_left)
+  claim z.atan().re.abs() <= pi / 2 and has_sign(z.atan().re, is_left)
+}
+
+spec fn has_sign(x: F64, is_minus: Bool) -> Bool {
+  not x.is_nan() and has_minus_sign(x) == is_minus
+}
+
+// ---- 4. Polar form, in radians and in degrees ----
+
+// So a magnitude is never zero unless z is, and it's finite up to half of the largest float.
+pub proof fn magnitude_is_near_the_larger_part(z: Complex) {
+  spec size = max(z.re.abs(), z.im.abs())
+
+  require assumed.hypot_is_bounded(), z.is_finite()
+
+  claim size <= z.abs() <= 2 * size
+}
+
+pub proof fn polar_form_converts_back(z: Complex) {
+  spec size = max(z.re.abs(), z.im.abs())
+  spec (magnitude, angle) = (z.to_polar().0, z.to_polar().1)
+  spec back = Complex.from_polar(magnitude, angle)
+
+  require assumed.hypot_is_bounded(), assumed.sin_and_cos_undo_atan2(), 1e-18 <= size <= 1e18
+
+  claim (back.re - z.re).abs() <= 4e-15 * size and (back.im - z.im).abs() <= 4e-15 * size
+
+  complex.round_trip_is_near(z)
+}
+
+pub proof fn angles_are_principal(z: Complex) {
+  require assumed.atan2_keeps_quadrants(), not z.re.is_nan(), not z.im.is_nan()
+
+  claim z.arg().abs() <= pi and has_minus_sign(z.arg()) == has_minus_sign(z.im)
+  claim if z.re < 0 { z.arg().abs() >= pi / 2 }
+  claim if z.re > 0 { z.arg().abs() <= pi / 2 }
+  claim z.ln().im.abs() <= pi and has_minus_sign(z.ln().im) == has_minus_sign(z.im)
+  claim if z.re < 0 { z.ln().im.abs() >= pi / 2 }
+  claim if z.re > 0 { z.ln().im.abs() <= pi / 2 }
 }
 
 spec fn mirrors_degrees<T: Float + Ordered>(z: Complex<T>, magnitude: T, angle: T) -> Bool {
@@ -443,6 +388,8 @@ pub proof fn degrees_are_principal(z: Complex) {
   claim if z.re < 0 { z.arg_degrees().abs() >= 90 }
   claim if z.re > 0 { z.arg_degrees().abs() <= 90 }
 }
+
+// ---- 5. Clearing noise ----
 
 // What clearing may do to one part of a finite number. It never takes it across a cut.
 spec fn is_kept_or_cleared<T: Float + Ordered>(given: T, got: T, tolerance: T, floor: T) -> Bool {
@@ -522,4 +469,80 @@ pub proof fn clearing_follows_the_tolerance(z: Complex, tolerance: F64) {
 
   complex.part_follows_tolerance(z.re, z.im, tolerance)
   complex.part_follows_tolerance(z.im, z.re, tolerance)
+}
+
+// ---- 6. No float or text panics or hangs ----
+
+// Calls everything that takes a float, apart from `roots`, whose list could outgrow memory.
+fn use_floats<T: Float + Ordered>(z: Complex<T>, w: Complex<T>, n: Int, degree: Degree) {
+  _ = (z.is_zero(), z.is_finite(), z.is_infinite(), z.is_nan(), Complex<T>.nearest(z.to_f64()))
+  _ = (z + w, z - w, -z, z * w, z / w, z.conj(), z.reciprocal())
+  _ = (w.re + z, z + w.re, w.re - z, z - w.re, w.re * z, z * w.re, w.re / z, z / w.re)
+  _ = (z.abs(), z.arg(), z.to_polar(), Complex.from_polar(z.re, z.im))
+  _ = (z.arg_degrees(), Complex.from_polar_degrees(z.re, z.im))
+  _ = z.without_noise(w.re, w.im)
+  _ = (z.sqrt(), z.root(degree), z.powi(n), z.powf(w.re), z.pow(w), z.exp(), z.ln())
+  _ = (z.sin(), z.cos(), z.tan(), z.sinh(), z.cosh(), z.tanh())
+  _ = (z.asin(), z.acos(), z.atan(), z.asinh(), z.acosh(), z.atanh())
+}
+
+pub fn use_f64s(z: Complex<F64>, w: Complex<F64>, n: Int, degree: Degree) {
+  claim never panics
+  claim terminates
+
+  use_floats(z, w, n, degree)
+}
+
+pub fn use_f32s(z: Complex<F32>, w: Complex<F32>, n: Int, degree: Degree) {
+  claim never panics
+  claim terminates
+
+  use_floats(z, w, n, degree)
+}
+
+// This covers `roots` too, for a list that's sure to be short enough.
+pub fn use_roots(z: Complex<F64>, narrow: Complex<F32>, degree: Degree) {
+  require degree <= 1_000_000
+
+  claim never panics
+  claim terminates
+
+  _ = (z.roots(degree), narrow.roots(degree))
+}
+
+// Reading may refuse a text, but it always gives an answer.
+pub fn read_any_text(text: Str) {
+  claim never panics
+  claim terminates
+
+  _ = Complex<F64>.parse(text) catch _ {}
+  _ = Complex<F32>.parse(text) catch _ {}
+  _ = ComplexOver<i8>.parse(text) catch _ {}
+  _ = ComplexOver<i16>.parse(text) catch _ {}
+  _ = ComplexOver<i32>.parse(text) catch _ {}
+  _ = ComplexOver<Int>.parse(text) catch _ {}
+  _ = ComplexOver<i128>.parse(text) catch _ {}
+}
+
+// big splits a long number in halves recursively, and the prover doesn't follow how deep that goes.
+pub fn read_any_big_text(text: Str) {
+  claim never panics except ["deep recursion"]
+  claim terminates
+
+  _ = ComplexOver<big.Integer>.parse(text) catch _ {}
+}
+
+// This uses big too, for the exact digits of a float.
+pub fn write_any_float(
+  z: Complex<F64>,
+  narrow: Complex<F32>,
+  digits: Digits,
+  places: Places,
+  unit: Unit,
+) {
+  claim never panics except ["deep recursion"]
+  claim terminates
+
+  _ = (z.rectangular_text(digits, unit), z.polar_text(digits, places))
+  _ = (narrow.rectangular_text(digits, unit), narrow.polar_text(digits, places))
 }
