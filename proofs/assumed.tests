@@ -1,13 +1,9 @@
-import ../tests/helpers { edges, samples }
+import ../tests/helpers { edge_grid, edges, samples }
 
 // If an assumption were false, the proofs that rest on it would say nothing.
-fn pairs(seed: u64) -> List<(F64, F64)> {
-  drawn = samples(seed, 2) + samples(seed, 60) + samples(seed, 1074)
-  edges.flat_map(x => edges.map(y => (x, y))) + drawn.map(z => (z.re, z.im))
-}
-
 test "the real functions do what the proofs assume" (seed: u64) {
-  for (x, y) in pairs(seed) {
+  for z in edge_grid + samples(seed, 2) + samples(seed, 60) + samples(seed, 1074) {
+    (x, y) = (z.re, z.im)
     expect is_bounded_hypot(x, y, x.hypot(y)) and is_accurate_hypot(x, y, x.hypot(y))
     expect is_in_quadrant(y, x, y.atan2(x))
     expect has_sign_of(x, x.asinh()) and is_principal_atan(x, x.atan())

@@ -2,7 +2,7 @@ import complex { Complex, i }
 import math { pi }
 import math
 import random
-import ./helpers { c, edges, inf, is_close, is_same, largest, nan, scaled, smallest }
+import ./helpers { c, edge_grid, inf, is_close, is_same, largest, nan, scaled, smallest }
 
 test "the operators work on complex and real numbers" {
   z = c(3, 4)
@@ -77,7 +77,7 @@ test "a product keeps each part, and its sign, at the bottom of the range" (seed
 
 test "an infinity times anything but zero or NaN is infinite" {
   z = each(c(inf, 0), c(-inf, inf), c(nan, -inf), c(largest, inf))
-  w = c(each(edges), each(edges))
+  w = each(edge_grid)
   for product in [z * w, w * z] {
     expect if w.is_nan() or w == c(0, 0) { product.is_nan() } else { product.is_infinite() }
   }
@@ -122,7 +122,7 @@ test "F32 division doesn't overflow on the way" {
 }
 
 test "division by zero, infinity and NaN" {
-  z = c(each(edges), each(edges))
+  z = each(edge_grid)
   zero = c(each(0.0, -0.0), 0)
   infinite = each(c(inf, inf), c(nan, -inf), c(inf, largest))
   expect if z.is_zero() or z.is_nan() { (z / zero).is_nan() } else { (z / zero).is_infinite() }

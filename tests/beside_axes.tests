@@ -2,7 +2,7 @@
 // comes from products and square roots, which never use an angle.
 import complex { Complex }
 import random
-import ./helpers { c, is_same, samples }
+import ./helpers { c, have_same_sign, is_same, samples }
 
 // Returns numbers on and just beside each half of each axis, on both sides of it.
 fn beside_axes(seed: u64) -> List<Complex> {
@@ -20,7 +20,7 @@ fn beside_axes(seed: u64) -> List<Complex> {
 // Whether each part has the expected sign, even if it's a zero, and 12 of its digits.
 fn parts_agree(z: Complex, expected: Complex) -> Bool {
   [(z.re, expected.re), (z.im, expected.im)].all(((part, right)) => {
-    (part.bits() >> 63) == (right.bits() >> 63) and part.is_near(right, 1e-12 * right.abs())
+    have_same_sign(part, right) and part.is_near(right, 1e-12 * right.abs())
   })
 }
 

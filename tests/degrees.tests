@@ -1,5 +1,7 @@
 import complex { Complex }
-import ./helpers { c, edges, inf, is_close, is_same, largest, nan, samples, smallest }
+import ./helpers {
+  c, edge_grid, edges, have_same_sign, inf, is_close, is_same, largest, nan, samples, smallest,
+}
 
 fn at(magnitude: F64, angle: F64) -> Complex { Complex.from_polar_degrees(magnitude, angle) }
 
@@ -44,7 +46,7 @@ test "negative magnitudes and special values are as for radians" {
 }
 
 test "opposite angles give conjugates, and conjugates have opposite angles" (seed: u64) {
-  on_edges = edges.flat_map(re => edges.map(im => c(re, im))).filter(z => not z.im.is_nan())
+  on_edges = edge_grid.filter(z => not z.im.is_nan())
   for z in on_edges + samples(seed, 12) + samples(seed, 1074) {
     expect is_same(at(z.re, -z.im), at(z.re, z.im).conj())
     expect z.conj().arg_degrees().bits() == (-z.arg_degrees()).bits()
@@ -64,7 +66,7 @@ test "an axis or a diagonal has an exact multiple of 45 as its angle" {
 }
 
 test "the angle of a special value is as for radians" {
-  z = c(each(edges), each(edges))
+  z = each(edge_grid)
   if z.is_finite() and not z.is_zero() { return }
   expect z.arg_degrees().bits() == z.arg().to_degrees().bits()
 }
@@ -86,9 +88,10 @@ fn through_degrees<T: Float + Ordered>(z: Complex<T>) -> Complex<T> {
 }
 
 test "an F32 on the cut comes back unchanged from degrees" {
-  side = each(1.0, -1.0)
-  back = through_degrees(Complex<F32>.nearest(c(-4, side * 0)))
-  expect is_same(back.to_f64(), c(-4, side * 0)) and is_same(back.sqrt().to_f64(), c(0, side * 2))
+  side: F32 = each(1, -1)
+  z = Complex<F32>(-4, side * 0)
+  back = through_degrees(z)
+  expect is_same(back, z) and is_same(back.sqrt(), Complex<F32>(0, side * 2))
 }
 
 test "degrees and back keep the side of the negative real axis" (seed: u64) {
@@ -96,7 +99,7 @@ test "degrees and back keep the side of the negative real axis" (seed: u64) {
     for im in [sample.im, sample.im * 0] {
       z = c(-sample.re.abs(), im)
       for back in [through_degrees(z), through_degrees(Complex<F32>.nearest(z)).to_f64()] {
-        expect (back.im.bits() >> 63) == (im.bits() >> 63)
+        expect have_same_sign(back.im, im)
       }
     }
   }
@@ -110,7 +113,7 @@ test "an F32 in degrees is the F64 result, rounded" (seed: u64) {
   for sample in samples(seed, 12) + samples(seed, 140) + [c(230, 90), c(4, -180), c(-1, -1)] {
     z = Complex<F32>.nearest(sample)
     precise = Complex<F32>.nearest(at(F64(z.re), F64(z.im)))
-    expect is_same(Complex.from_polar_degrees(z.re, z.im).to_f64(), precise.to_f64())
+    expect is_same(Complex.from_polar_degrees(z.re, z.im), precise)
     expect z.arg_degrees().bits() == F32(z.to_f64().arg_degrees()).bits()
   }
 }

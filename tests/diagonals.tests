@@ -1,7 +1,7 @@
 // Whole powers of a number whose parts are equal in size, with each kind of exponent.
 import complex { Complex }
 import random
-import ./helpers { c, inf, is_close, is_same, largest, smallest }
+import ./helpers { c, have_same_sign, inf, is_close, is_same, largest, smallest }
 
 // Returns z^n with n as an integer, as a real and as a complex number with either zero.
 fn powers<T: Float + Ordered>(z: Complex<T>, n: Int) -> List<Complex> {
@@ -85,7 +85,7 @@ fn has_signs(z: Complex, signs: Complex) -> Bool {
 
 // A part that overflows or underflows still has its sign.
 fn has_sign(part: F64, sign: F64) -> Bool {
-  not part.is_nan() and (part.bits() >> 63) == (sign.bits() >> 63) and (sign != 0 or part == 0)
+  not part.is_nan() and have_same_sign(part, sign) and (sign != 0 or part == 0)
 }
 
 // T has to hold the size and n exactly.

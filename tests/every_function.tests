@@ -1,5 +1,5 @@
 import complex { Complex }
-import ./helpers { c, edges, is_same, samples }
+import ./helpers { c, edge_grid, is_same, samples }
 
 // Returns every function's value at z. Those of two numbers take w as well.
 fn values<T: Float + Ordered>(z: Complex<T>, w: Complex<T>) -> List<Complex<T>> {
@@ -11,7 +11,7 @@ fn values<T: Float + Ordered>(z: Complex<T>, w: Complex<T>) -> List<Complex<T>> 
 }
 
 test "a finite argument never gives a NaN part" (seed: u64) {
-  on_edges = edges.flat_map(re => edges.map(im => c(re, im))).filter(z => z.is_finite())
+  on_edges = edge_grid.filter(z => z.is_finite())
   for z in on_edges + samples(seed, 1020) {
     if z.is_zero() { continue }
     for value in values(z, c(-2.5, 3)) { expect not value.re.is_nan() and not value.im.is_nan() }
@@ -23,8 +23,6 @@ test "an F32 result is the F64 result, rounded" (seed: u64) {
   for sample in samples(seed, 4) + samples(seed, 140) {
     z = Complex<F32>.nearest(sample)
     precise = values(z.to_f64(), w.to_f64())
-    for at, value in values(z, w) {
-      expect is_same(value.to_f64(), Complex<F32>.nearest(precise[at]).to_f64())
-    }
+    for at, value in values(z, w) { expect is_same(value, Complex<F32>.nearest(precise[at])) }
   }
 }

@@ -1,6 +1,6 @@
 import complex { Complex }
 import math { pi }
-import ./helpers { c, inf, is_close, is_same, largest, nan, samples, smallest }
+import ./helpers { c, inf, is_close, is_close_in_f32, is_same, largest, nan, samples, smallest }
 
 test "known exponentials and logarithms" {
   expect is_close(c(0, pi).exp(), c(-1, 0)) and is_same(c(0, 0).exp(), c(1, 0))
@@ -52,5 +52,7 @@ fn geometric_mean<T: Smooth>(a: T, b: T) -> T { ((a.ln() + b.ln()) / 2).exp() }
 
 test "code that's written for any Smooth takes a Complex" {
   expect is_close(geometric_mean(c(0, 2), c(0, 8)), c(0, 4))
-  expect (geometric_mean(Complex<F32>(0, 2), Complex<F32>(0, 8)) - Complex<F32>(0, 4)).abs() < 1e-6
+
+  narrow = geometric_mean(Complex<F32>(0, 2), Complex<F32>(0, 8))
+  expect is_close_in_f32(narrow, Complex<F32>(0, 4), epsilons: 2)
 }

@@ -1,9 +1,7 @@
 import math { pi }
-import ./helpers { c, edges, inf, is_close, is_same, largest, nan, samples }
+import ./helpers { acosh_2, c, edge_grid, inf, is_close, is_same, largest, nan, samples }
 
-// These are acosh(2) and atanh(1/2).
-const height = 1.3169578969248168
-const width = 0.5493061443340549
+const atanh_half = 0.5493061443340549
 
 test "each function undoes its inverse" (seed: u64) {
   for z in samples(seed, 1) {
@@ -16,7 +14,7 @@ test "each function undoes its inverse" (seed: u64) {
 }
 
 test "each result is in its principal range" (seed: u64) {
-  on_edges = edges.flat_map(re => edges.map(im => c(re, im))).filter(z => z.is_finite())
+  on_edges = edge_grid.filter(z => z.is_finite())
   for z in on_edges + samples(seed, 3) + samples(seed, 1020) {
     expect z.asin().re.abs() <= pi / 2 and z.asinh().im.abs() <= pi / 2
     expect z.atan().re.abs() <= pi / 2 and z.atanh().im.abs() <= pi / 2
@@ -27,23 +25,23 @@ test "each result is in its principal range" (seed: u64) {
 test "the sign of zero picks the side of each cut on the real axis" {
   side = each(1.0, -1.0)
   (right, left) = (c(2, side * 0), c(-2, side * 0))
-  expect is_close(right.asin(), c(pi / 2, side * height))
-  expect is_close(left.asin(), c(-pi / 2, side * height))
-  expect is_close(right.acos(), c(0, -side * height))
-  expect is_close(left.acos(), c(pi, -side * height))
-  expect is_close(left.acosh(), c(height, side * pi))
+  expect is_close(right.asin(), c(pi / 2, side * acosh_2))
+  expect is_close(left.asin(), c(-pi / 2, side * acosh_2))
+  expect is_close(right.acos(), c(0, -side * acosh_2))
+  expect is_close(left.acos(), c(pi, -side * acosh_2))
+  expect is_close(left.acosh(), c(acosh_2, side * pi))
   expect is_close(c(0.5, side * 0).acosh(), c(0, side * pi / 3))
-  expect is_close(right.atanh(), c(width, side * pi / 2))
-  expect is_close(left.atanh(), c(-width, side * pi / 2))
+  expect is_close(right.atanh(), c(atanh_half, side * pi / 2))
+  expect is_close(left.atanh(), c(-atanh_half, side * pi / 2))
 }
 
 test "the sign of zero picks the side of each cut on the imaginary axis" {
   side = each(1.0, -1.0)
   (top, bottom) = (c(side * 0, 2), c(side * 0, -2))
-  expect is_close(top.asinh(), c(side * height, pi / 2))
-  expect is_close(bottom.asinh(), c(side * height, -pi / 2))
-  expect is_close(top.atan(), c(side * pi / 2, width))
-  expect is_close(bottom.atan(), c(side * pi / 2, -width))
+  expect is_close(top.asinh(), c(side * acosh_2, pi / 2))
+  expect is_close(bottom.asinh(), c(side * acosh_2, -pi / 2))
+  expect is_close(top.atan(), c(side * pi / 2, atanh_half))
+  expect is_close(bottom.atan(), c(side * pi / 2, -atanh_half))
 }
 
 test "branch points" {

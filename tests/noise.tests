@@ -1,7 +1,7 @@
 import big
 import complex { Complex }
 import math { pi }
-import ./helpers { c, edges, inf, is_same, largest, nan, samples, scaled, smallest }
+import ./helpers { c, edge_grid, edges, inf, is_same, largest, nan, samples, scaled, smallest }
 
 fn is_kept(z: Complex, tolerance: F64, floor: F64 = 0) -> Bool {
   is_same(z.without_noise(tolerance, floor), z)
@@ -119,12 +119,12 @@ fn expect_the_rules<T: Float + Ordered>(z: Complex<T>, tolerance: T, floor: T) {
   (given, got) = (z.to_f64(), quiet.to_f64())
   expect is_allowed(given.re, got.re, given, F64(tolerance), F64(floor))
   expect is_allowed(given.im, got.im, given, F64(tolerance), F64(floor))
-  expect is_same(quiet.without_noise(tolerance, floor).to_f64(), got)
+  expect is_same(quiet.without_noise(tolerance, floor), quiet)
 }
 
 test "clearing matches an exact model on the edges" {
   floor = each(0.0, smallest, 1.0, inf, -2.0, nan)
-  for z in edges.flat_map(re => edges.map(im => c(re, im))) {
+  for z in edge_grid {
     for tolerance in edges {
       expect_the_rules(z, tolerance, floor)
       expect_the_rules(Complex<F32>.nearest(z), F32(tolerance), F32(floor))

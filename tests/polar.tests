@@ -1,6 +1,8 @@
 import complex { Complex }
 import math { pi }
-import ./helpers { c, inf, is_close, is_same, largest, nan, samples, scaled, smallest }
+import ./helpers {
+  c, inf, is_close, is_close_in_f32, is_same, largest, nan, samples, scaled, smallest,
+}
 
 test "a magnitude doesn't overflow or vanish on the way" {
   exponent = each(-1074, -600, 0, 600, 1021)
@@ -32,7 +34,7 @@ test "polar form converts back in F32" (seed: u64) {
   for sample in samples(seed, 90) {
     z = Complex<F32>.nearest(sample)
     (magnitude, angle) = z.to_polar()
-    expect (Complex.from_polar(magnitude, angle) - z).abs() <= 3 * F32.epsilon() * magnitude
+    expect is_close_in_f32(Complex.from_polar(magnitude, angle), z, epsilons: 3)
   }
 }
 

@@ -1,6 +1,6 @@
 import complex { Complex, i }
 import math { pi }
-import ./helpers { c, edges, inf, is_close, is_same, largest, nan, samples, scaled, smallest }
+import ./helpers { c, edge_grid, inf, is_close, is_same, largest, nan, samples, scaled, smallest }
 
 test "whole powers of small whole parts are exact" {
   z = c(1, 2)
@@ -62,7 +62,7 @@ test "a large power of a number near 1 keeps its digits" {
 }
 
 test "anything to the power 0 is 1" {
-  z = c(each(edges), each(edges))
+  z = each(edge_grid)
   expect z.powi(0) == c(1, 0) and z.powf(-0.0) == c(1, 0) and z.pow(c(0, 0)) == c(1, 0)
 }
 

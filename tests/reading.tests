@@ -1,5 +1,5 @@
 import complex { Complex, ParseError }
-import ./helpers { c, edges, inf, is_same, largest, samples, smallest }
+import ./helpers { c, edge_grid, inf, is_same, largest, samples, smallest }
 
 fn parse(text: Str) -> Complex { Complex.parse(text) }
 
@@ -72,11 +72,10 @@ test "a number becomes the nearest float of its size" {
 }
 
 test "what's printed reads back as the very same number" (seed: u64) {
-  on_edges = edges.flat_map(re => edges.map(im => c(re, im)))
-  for z in on_edges + samples(seed, 80) + samples(seed, 150) + samples(seed, 1074) {
+  for z in edge_grid + samples(seed, 80) + samples(seed, 150) + samples(seed, 1074) {
     narrow = Complex<F32>.nearest(z)
     expect is_same(parse("{z}"), z)
-    expect is_same(Complex<F32>.parse("{narrow}").to_f64(), narrow.to_f64())
+    expect is_same(Complex<F32>.parse("{narrow}"), narrow)
   }
 }
 

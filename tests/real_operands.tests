@@ -1,9 +1,8 @@
 import complex { Complex }
 import math { pi }
-import ./helpers { c, edges, inf, is_close, is_same, samples, scaled }
-
-// This is acosh(2).
-const height = 1.3169578969248168
+import ./helpers {
+  acosh_2, c, edge_grid, edges, inf, is_close, is_close_in_f32, is_same, samples, scaled,
+}
 
 test "a formula with a real number stays on the side of the cut that its zero picks" {
   side = each(1.0, -1.0)
@@ -14,7 +13,7 @@ test "a formula with a real number stays on the side of the cut that its zero pi
   expect is_same((-5 * z).sqrt(), c(0, -side * 5)) and is_same((z * -5).sqrt(), c(0, -side * 5))
   expect is_same((z / -5).ln(), c(0, -side * pi))
   expect is_same((-20 * z.reciprocal()).sqrt(), c(0, side * 2))
-  expect is_close((10 * z.reciprocal()).asin(), c(pi / 2, -side * height))
+  expect is_close((10 * z.reciprocal()).asin(), c(pi / 2, -side * acosh_2))
 }
 
 test "so does one in F32" {
@@ -26,15 +25,13 @@ test "so does one in F32" {
 
 test "a real operand works on each part alone" {
   for x in edges {
-    for re in edges {
-      for im in edges {
-        z = c(re, im)
-        expect is_same(x + z, c(x + re, im)) and is_same(z + x, c(re + x, im))
-        expect is_same(x - z, c(x - re, -im)) and is_same(z - x, c(re - x, im))
-        expect is_same(x * z, c(x * re, x * im)) and is_same(z * x, c(re * x, im * x))
-        expect is_same(z / x, c(re / x, im / x)) and is_same(x / z, c(x, 0) / z)
-        expect is_same(z.conj() / x, (z / x).conj())
-      }
+    for z in edge_grid {
+      (re, im) = (z.re, z.im)
+      expect is_same(x + z, c(x + re, im)) and is_same(z + x, c(re + x, im))
+      expect is_same(x - z, c(x - re, -im)) and is_same(z - x, c(re - x, im))
+      expect is_same(x * z, c(x * re, x * im)) and is_same(z * x, c(re * x, im * x))
+      expect is_same(z / x, c(re / x, im / x)) and is_same(x / z, c(x, 0) / z)
+      expect is_same(z.conj() / x, (z / x).conj())
     }
   }
 }
@@ -68,12 +65,8 @@ test "an F64 operand counts as the nearest F32" (seed: u64) {
     near = F32(x)
     got = [z + x, x + z, z - x, x - z, z * x, x * z, z / x, x / z]
     rounded = [z + near, near + z, z - near, near - z, z * near, near * z, z / near, near / z]
-    for at, value in got { expect is_same(value.to_f64(), rounded[at].to_f64()) }
+    for at, value in got { expect is_same(value, rounded[at]) }
   }
-}
-
-fn is_close_in_f32(z: Complex<F32>, expected: Complex<F32>) -> Bool {
-  (z - expected).abs() <= F32.epsilon() * expected.abs()
 }
 
 test "an F64 operand keeps its range and its digits if the work is done in F64" {

@@ -1,6 +1,8 @@
 import complex { Complex, i }
 import math { pi }
-import ./helpers { c, inf, is_close, is_same, largest, nan, samples, scaled, smallest }
+import ./helpers {
+  c, inf, is_close, is_close_in_f32, is_same, largest, nan, samples, scaled, smallest,
+}
 
 test "the square of a square root is the original" (seed: u64) {
   for z in samples(seed, 960) {
@@ -12,7 +14,7 @@ test "the square of a square root is the original" (seed: u64) {
 test "the square of a square root is the original in F32" (seed: u64) {
   for sample in samples(seed, 90) {
     z = Complex<F32>.nearest(sample)
-    expect (z.sqrt() * z.sqrt() - z).abs() <= 3 * F32.epsilon() * z.abs()
+    expect is_close_in_f32(z.sqrt() * z.sqrt(), z, epsilons: 3)
   }
 }
 

@@ -1,5 +1,5 @@
 import math { pi }
-import ./helpers { c, edges, inf, is_close, is_same, nan, samples }
+import ./helpers { c, edge_grid, inf, is_close, is_same, nan, samples }
 
 test "known values at 1 + 2i" {
   z = c(1, 2)
@@ -27,7 +27,7 @@ test "on the real axis they're the real functions" {
 }
 
 test "each is odd or even, down to the sign of zero" {
-  z = c(each(edges), each(edges))
+  z = each(edge_grid)
   if not z.is_finite() { return }
   expect is_same((-z).sin(), -z.sin()) and is_same((-z).sinh(), -z.sinh())
   expect is_same((-z).cos(), z.cos()) and is_same((-z).cosh(), z.cosh())

@@ -1,5 +1,5 @@
 import complex { Complex, Digits, Places }
-import ./helpers { c, edges, inf, is_same, largest, nan, samples, smallest }
+import ./helpers { c, edges, have_same_sign, inf, is_same, largest, nan, samples, smallest }
 
 test "a current is worked out from text, and written in both forms" {
   current = Complex<F64>.parse("230∠-120°") / Complex<F64>.parse("30 + j40")
@@ -79,7 +79,7 @@ test "polar text reads back on the same side of the cut" (
 ) {
   for z in samples(seed, 90) {
     back = Complex<F64>.parse(z.polar_text(digits, places))
-    expect (1.0).copysign(back.im) == (1.0).copysign(z.im)
+    expect have_same_sign(back.im, z.im)
     expect (back - z).abs() <= z.abs() * (5 * (0.1).powi(digits) + (0.1).powi(places + 2) + 2e-15)
   }
 }
