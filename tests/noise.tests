@@ -59,23 +59,22 @@ test "a cleared part stays on its side of a cut" {
   expect is_kept(c(-4, -0.0), 1e-12, 1e-9) and is_kept(c(-0.0, -0.0), 1e-12, 1e-9)
 }
 
-test "adding zero drops the signs of cleared parts" {
-  quiet = c(-3e-14, -3e-14).without_noise(1e-12, floor: 1e-9)
-  expect "{quiet}" == "-0-0i" and (quiet + c(0, 0)).polar_text(4, 1) == "0∠0°"
-}
+test "adding 0+0i shows a cleared result as zero, but can take it across a cut" {
+  var balanced = c(0, 0)
+  for angle in [0.0, 2 * pi / 3, 4 * pi / 3] { balanced += Complex.from_polar(230.0, angle) }
 
-test "a balanced supply is shown as zero once 0+0i is added" {
-  var sum = c(0, 0)
-  for angle in [0.0, 2 * pi / 3, 4 * pi / 3] { sum += Complex.from_polar(230.0, angle) }
-  quiet = sum.without_noise(1e-12, floor: 1e-9)
-  expect is_same(quiet, c(-0.0, 0)) and quiet.polar_text(4, 1) == "0∠180°"
-  expect (quiet + c(0, 0)).polar_text(4, 1) == "0∠0°"
-}
+  for (noise, cleared, polar) in [
+    (balanced, c(-0.0, 0), "0∠180°"),
+    (c(-3e-14, -3e-14), c(-0.0, -0.0), "0∠-180°"),
+  ] {
+    quiet = noise.without_noise(1e-12, floor: 1e-9)
+    expect is_same(quiet, cleared) and quiet.polar_text(4, 1) == polar
+    expect (quiet + c(0, 0)).polar_text(4, 1) == "0∠0°"
+  }
 
-test "adding zero is only for showing, since it can cross a cut" {
-  quiet = c(-4, -1e-20).without_noise(1e-12)
-  expect is_same(quiet, c(-4, -0.0)) and is_same(quiet.sqrt(), c(0, -2))
-  expect is_same((quiet + c(0, 0)).sqrt(), c(0, 2))
+  below = c(-4, -1e-20).without_noise(1e-12)
+  expect is_same(below, c(-4, -0.0)) and is_same(below.sqrt(), c(0, -2))
+  expect is_same((below + c(0, 0)).sqrt(), c(0, 2))
 }
 
 test "nothing overflows or vanishes on the way to the comparison" {
@@ -100,7 +99,7 @@ fn exact_square(x: F64) -> big.Integer {
   digits.shl(exponent + 1074).shr(53).pow(2)
 }
 
-// The ticket's rule for one part, in exact arithmetic. It allows either answer if the size is
+// README.md's rule for one part, in exact arithmetic. It allows either answer if the size is
 // within 4 epsilons of the tolerance times the magnitude, which is 2^-49 of its square.
 fn is_allowed(given: F64, got: F64, z: Complex, tolerance: F64, floor: F64) -> Bool {
   (is_same_part, is_zero) = (got.bits() == given.bits(), got.bits() == (0.0).copysign(given).bits())
