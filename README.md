@@ -333,6 +333,20 @@ following are proved for F64 alone, and assume the rules about those in proofs/a
   tests/noise.tests compares that with an exact model over the whole range, to within 4ε.
 - That reading is quick. test/text.py reads texts of millions of characters.
 
-No script ever skips. tests/approved/ has a hash of the results that mpmath and glibc last
+No script ever skips. test/support/approved/ has a hash of the results that mpmath and glibc last
 approved, and the results have to match it, even on a machine without them. After a
 change that alters a result, run the script with `--approve` on a machine that has its reference.
+
+## Where things are
+
+| Path | What it holds |
+|-|-|
+| complex.stet, parts/, wide.stet | The package's code. Only complex.stet can be imported. |
+| proved.stet, proofs/ | The claims, and the steps and assumptions of their proofs. `stet prove` checks them. |
+| tests/ | The tests that are written in Stet. `stet test` runs them in a sandbox. |
+| test/ | The Python scripts that compare the package with outside references. Their helpers, programs and approved results are in test/support/. |
+
+There are two folders of tests because Stet gives each name a meaning. A package's .tests files go
+in tests/, and `stet test --scripts` also runs each script that's directly in test/, outside the
+sandbox. It lists the two Stet programs in test/support/ as not run, but the scripts build and run
+them.

@@ -2,7 +2,7 @@
 """Measures the package's error against mpmath, over the whole range of finite floats.
 
 An argument sets how many inputs each function gets off the axes, and it gets half as many on them.
-A second argument sets the seed. See tests/approved.py for --approve.
+A second argument sets the seed. See support/approved.py for --approve.
 """
 
 import math
@@ -10,9 +10,7 @@ import multiprocessing
 import random
 import sys
 
-sys.path.insert(0, "tests")
-import approved
-from calculator import evaluate
+from support import approved, programs
 
 try:
     import mpmath as mp
@@ -174,7 +172,7 @@ calls = [
     for z in [random_number() for _ in range(COUNT)] + [random_on_axis() for _ in range(COUNT // 2)]
     if z not in POLES.get(name, ())
 ]
-results = evaluate(calls)
+results = programs.calculate(calls)
 if mp is None:
     print("Python's mpmath isn't installed, so this compares with the results that it approved")
     sys.exit(not approved.matches("accuracy", calls, results))

@@ -1,7 +1,7 @@
 #!/usr/bin/env python3
 """Compares the package with the C library at zeros, infinities and NaN, and on every branch cut.
 
-See tests/approved.py for --approve.
+See support/approved.py for --approve.
 """
 
 import ctypes
@@ -10,9 +10,7 @@ import math
 import platform
 import sys
 
-sys.path.insert(0, "tests")
-import approved
-from calculator import evaluate
+from support import approved, programs
 
 # On these, a C complex number is passed in the same way as a struct of two doubles.
 HAS_GLIBC = platform.libc_ver()[0] == "glibc" and platform.machine() in ("x86_64", "aarch64")
@@ -60,7 +58,7 @@ def agrees(actual, expected, has_sign):
 
 
 calls = [(name, complex(re, im), 0j) for name in C_NAMES for re in PARTS for im in PARTS]
-results = evaluate(calls)
+results = programs.calculate(calls)
 if libm is None:
     print("There's no glibc for x86-64 or Arm, so this compares with the results that it approved")
     sys.exit(not approved.matches("special_values", calls, results))

@@ -13,8 +13,7 @@ from decimal import Decimal
 from fractions import Fraction
 from itertools import product
 
-sys.path.insert(0, "tests")
-from calculator import run
+from support import programs
 
 rng = random.Random(int(sys.argv[1]) if len(sys.argv) > 1 else 1)
 decimal.setcontext(decimal.Context(prec=2000, rounding=decimal.ROUND_HALF_UP))
@@ -169,9 +168,7 @@ for kind, text, expected in [
 ]:
     cases.append(("read", kind, text, expected.__eq__))
 
-lines = "".join("\t".join(case[:3]) + "\n" for case in cases)
-answers = run("tests/converter.stet", lines).splitlines()
-assert len(answers) == len(cases)
+answers = programs.convert([case[:3] for case in cases])
 wrong = [(case, answer) for case, answer in zip(cases, answers) if not case[3](answer)]
 for (command, kind, text, _), answer in wrong[:20]:
     print(f"{command} {kind} {text[:200]!r} gave {answer[:200]}")

@@ -1,6 +1,6 @@
-// Lets the scripts in test/ call the package. Each line of input is a function's name and the parts
-// of two numbers, and each line of output is the parts of the result. A part is a float's bits, in
-// decimal. A function of one number ignores the second.
+// Lets the scripts call the package on floats. Each line of input is a function's name and the
+// parts of two numbers, and each line of output is the parts of the result. A part is a float's
+// bits, in decimal. A function of one number ignores the second.
 import complex { Complex, Degree }
 import io
 

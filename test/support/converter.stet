@@ -1,4 +1,4 @@
-// Lets test/text.py read and write numbers. Each line of input is a command, a type and a text,
+// Lets text.py read and write numbers. Each line of input is a command, a type and a text,
 // with a tab between them. Each line of output is the answer, or why the text was refused.
 import big
 import complex { Complex, ComplexOver, Digits, ParseError, Places }

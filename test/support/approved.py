@@ -10,7 +10,7 @@ import pathlib
 
 
 def record_of(script):
-    return pathlib.Path("tests/approved", script + ".txt")
+    return pathlib.Path(__file__).parent / "approved" / f"{script}.txt"
 
 
 def hash_lines(calls, results):
