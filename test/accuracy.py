@@ -166,17 +166,6 @@ FUNCTIONS = {
     "from_degrees": unary(lambda z: z.real * mp.expjpi(z.imag / 180)),
 }
 
-calls = [
-    (name, z, second())
-    for name, (_, _, second) in FUNCTIONS.items()
-    for z in [random_number() for _ in range(COUNT)] + [random_on_axis() for _ in range(COUNT // 2)]
-    if z not in POLES.get(name, ())
-]
-results = programs.calculate(calls)
-if mp is None:
-    print("Python's mpmath isn't installed, so this compares with the results that it approved")
-    sys.exit(not approved.matches("accuracy", calls, results))
-
 
 def error_of(call, actual):
     name, z, w = call
@@ -184,21 +173,29 @@ def error_of(call, actual):
     return measure(actual, reference(exactly(name, z), mp.mpc(w)), z, w)
 
 
-with multiprocessing.get_context("fork").Pool() as pool:
-    errors = pool.starmap(error_of, zip(calls, results), chunksize=50)
+def agrees_with_mpmath(calls, results):
+    with multiprocessing.get_context("fork").Pool() as pool:
+        errors = pool.starmap(error_of, zip(calls, results), chunksize=50)
 
-worst = {}
-for (name, z, w), actual, error in zip(calls, results, errors):
-    if name not in worst or error > worst[name][0]:
-        worst[name] = (error, z, w, actual)
+    worst = {}
+    for (name, z, w), actual, error in zip(calls, results, errors):
+        if name not in worst or error > worst[name][0]:
+            worst[name] = (error, z, w, actual)
 
-for name, (error, z, w, actual) in worst.items():
-    print(f"{name:10} {error:5.2f} epsilons at {z}, {w}, which gave {actual}")
-if any(error > LIMIT for error, *_ in worst.values()):
-    sys.exit(1)
+    for name, (error, z, w, actual) in worst.items():
+        print(f"{name:10} {error:5.2f} epsilons at {z}, {w}, which gave {actual}")
+    return not any(error > LIMIT for error, *_ in worst.values())
+
+
+calls = [
+    (name, z, second())
+    for name, (_, _, second) in FUNCTIONS.items()
+    for z in [random_number() for _ in range(COUNT)] + [random_on_axis() for _ in range(COUNT // 2)]
+    if z not in POLES.get(name, ())
+]
+results = programs.calculate(calls)
+compare = agrees_with_mpmath if mp else None
 
 # Only the usual inputs have a record.
-if not ARGUMENTS:
-    if "--approve" in sys.argv:
-        approved.save("accuracy", calls, results)
-    sys.exit(not approved.matches("accuracy", calls, results))
+passed = approved.verify("accuracy", calls, results, "mpmath", compare, has_record=not ARGUMENTS)
+sys.exit(not passed)

@@ -57,29 +57,25 @@ def agrees(actual, expected, has_sign):
     return math.isclose(abs(actual), abs(expected), rel_tol=2e-15, abs_tol=1e-323)
 
 
+def agrees_with_glibc(calls, results):
+    failures = 0
+    for (name, z, _), actual in zip(calls, results):
+        expected = call_c(name, z)
+
+        # C leaves the sign open when a sine or a cosine is NaN + 0i or NaN + infinity * i.
+        is_open = name in ("sin", "cos", "cosh") and math.isnan(expected.real)
+        if not all(
+            agrees(ours, theirs, has_sign=not is_open)
+            for ours, theirs in [(actual.real, expected.real), (actual.imag, expected.imag)]
+        ):
+            print(f"{name}({z}) gave {actual}, and C gives {expected}")
+            failures += 1
+
+    print(f"{failures} of {len(calls)} results differ")
+    return failures == 0
+
+
 calls = [(name, complex(re, im), 0j) for name in C_NAMES for re in PARTS for im in PARTS]
 results = programs.calculate(calls)
-if libm is None:
-    print("There's no glibc for x86-64 or Arm, so this compares with the results that it approved")
-    sys.exit(not approved.matches("special_values", calls, results))
-
-failures = 0
-for (name, z, _), actual in zip(calls, results):
-    expected = call_c(name, z)
-
-    # C leaves the sign open when a sine or a cosine is NaN + 0i or NaN + infinity * i.
-    is_open = name in ("sin", "cos", "cosh") and math.isnan(expected.real)
-    if not all(
-        agrees(ours, theirs, has_sign=not is_open)
-        for ours, theirs in [(actual.real, expected.real), (actual.imag, expected.imag)]
-    ):
-        print(f"{name}({z}) gave {actual}, and C gives {expected}")
-        failures += 1
-
-print(f"{failures} of {len(calls)} results differ")
-if failures > 0:
-    sys.exit(1)
-
-if "--approve" in sys.argv:
-    approved.save("special_values", calls, results)
-sys.exit(not approved.matches("special_values", calls, results))
+compare = agrees_with_glibc if HAS_GLIBC else None
+sys.exit(not approved.verify("special_values", calls, results, "glibc for x86-64 or Arm", compare))

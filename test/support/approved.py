@@ -7,6 +7,25 @@ result. Any other run fails if they differ, which also keeps the record up to da
 
 import hashlib
 import pathlib
+import sys
+
+
+def verify(script, calls, results, reference, compare, has_record=True):
+    """Returns whether the results pass, and saves them if they're being approved.
+
+    `compare(calls, results)` says whether the reference agrees with every result. It's None on a
+    machine without that reference.
+    """
+    if compare is None:
+        print(f"There's no {reference} here, so this compares with the results that it approved")
+        return matches(script, calls, results)
+    if not compare(calls, results):
+        return False
+    if not has_record:
+        return True
+    if "--approve" in sys.argv:
+        save(script, calls, results)
+    return matches(script, calls, results)
 
 
 def record_of(script):
