@@ -40,11 +40,14 @@ fn upper_pow(z: Complex, exponent: Complex) -> Complex {
   stretched_by_exp(unit_at(logarithm.im), logarithm.re)
 }
 
-fn upper_powf(z: Complex, exponent: F64) -> Complex {
+inline fn upper_powf(z: Complex, exponent: F64) -> Complex {
   whole = exponent.to_int(-largest_multiplied_exponent, largest_multiplied_exponent)
   if whole is some(n) and F64(n) == exponent { return upper_real_power(z, :multiplied(n)) }
-  upper_real_power(z, :polar(exponent))
+  upper_polar_power(z, exponent)
 }
+
+// This is apart so that `upper_powf` stays small, and a small whole exponent costs no extra call.
+fn upper_polar_power(z: Complex, exponent: F64) -> Complex { upper_real_power(z, :polar(exponent)) }
 
 // This is inline so that a caller, which knows its kind of exponent, pays nothing for the choice.
 inline fn upper_real_power(z: Complex, exponent: RealExponent) -> Complex {
