@@ -11,13 +11,9 @@ pub trait Whole: Arithmetic + Shown {
 
 // Returns text such as `3-4i`.
 pub fn ComplexOver.rectangular_text<T: Whole>(self) -> Text {
-  (re, im) = ("{@re}", "{@im}")
-  rectangular(split_sign(re), split_sign(im), :i)
-}
-
-fn split_sign(whole: Str) -> Signed<Str> {
-  size = whole.strip_prefix("-") else return Signed { is_negative: false, size: whole }
-  Signed { is_negative: true, size }
+  // A `Whole` only shows its sign in its text, so the real part is written just as it prints.
+  im = "{@im}"
+  "{@re}{sign_text(im.starts_with("-"), plus: "+")}{im.trim_prefix("-")}i"
 }
 
 // Reads any rectangular form that `Complex.parse` does, if its numbers are plain digits.
