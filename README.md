@@ -1,10 +1,21 @@
 # complex
 
-Complex numbers for Stet: arithmetic over any numeric type, and for floats also division, polar
-form, powers, roots and the elementary functions, with C's branch cuts and no needless overflow.
-It reads and writes them as engineers do, with phasors in degrees.
+This package gives Stet programs complex numbers, for jobs such as working out a circuit's impedance
+or projecting a map. You can add, subtract and multiply them with parts of any signed numeric type,
+including big integers and your own fractions. With floats you also get division, polar form,
+powers, roots and the elementary functions. Those follow C's [branch cuts](#branch-cuts), and are
+built not to overflow on the way to an answer that fits, within the limits under
+[Accuracy](#accuracy). The package also reads and writes numbers as engineers do, with phasors in
+degrees.
 
-Add it to a project with `stet add DIR you/complex`, where DIR is this folder.
+Some of its promises are [proved](#whats-proved) for every input, such as that integer arithmetic
+never wraps or rounds, and that no float makes an operator panic. Others are
+[only tested](#whats-only-tested), such as the accuracy of most results.
+
+## Getting started
+
+In your project, run `stet add DIR you/complex`, where DIR is this folder. Then make a number from
+its real and imaginary parts, and calculate with the usual operators.
 
 ```stet
 import you/complex { Complex, ComplexOver, i }
@@ -30,9 +41,7 @@ its own. Build it with `stet build demo/main.stet -o demo-program`.
 ## The two types
 
 **`Complex`** has F64 parts, and `Complex<F32>` has F32 parts. Write `Complex(3.0, 4.0)` or
-`Complex<F32>(3, 4)`. Code that's generic over `Float` or `Smooth`, such as `math.sum`, takes them.
-But `math.sum` starts from 0+0i, so it turns -4-0i into -4+0i, which is across a cut. `+` doesn't.
-Before you use an F64 real number with a `Complex<F32>`, see [Accuracy](#accuracy).
+`Complex<F32>(3, 4)`. Both have everything in this table.
 
 | For | Use |
 |-|-|
@@ -48,6 +57,12 @@ Before you use an F64 real number with a `Complex<F32>`, see [Accuracy](#accurac
 | Kinds of value | `is_zero`, `is_finite`, `is_infinite`, `is_nan` |
 | Precision | `to_f64`, `Complex<F32>.nearest(z)` |
 
+An F64 real number is rounded to F32 before it meets a `Complex<F32>`, so see [Accuracy](#accuracy)
+before you mix them.
+
+Code that's generic over `Float` or `Smooth`, such as `math.sum`, takes both sizes. But `math.sum`
+starts from 0+0i, so it turns -4-0i into -4+0i, which is across a cut. `+` doesn't.
+
 **`ComplexOver<T>`** has `add`, `sub`, `mul`, `neg`, `conj` and `abs_squared`. T is a signed
 integer, a `big.Integer`, a float, or any type of yours with a line for `Arithmetic`, such as a
 fraction. For another package's number, wrap it in a type of yours. It's as exact as T is. A
@@ -60,14 +75,16 @@ special values and accuracy is only about `Complex`.
 
 ## Degrees
 
-`from_polar_degrees` and `arg_degrees` treat negative magnitudes and special values as `from_polar`
-and `arg` do, except that a zero magnitude at -Infinity degrees is 0-0i. They're exact where radians
-can't be.
+`Complex.from_polar_degrees(230.0, -120)` makes a number from a magnitude and an angle in degrees,
+and `arg_degrees()` returns a number's angle in degrees. They're exact where radians can't be.
 
 - Whole turns drop out, however large the angle. 1e22° is 280°.
 - A multiple of 90° lands on an axis. With a positive magnitude, an imaginary zero has the angle's
   sign and a real zero is positive. So 230 at 90° is 0+230i, and 4 at -180° is -4-0i.
 - A number on an axis or a diagonal has a multiple of 45 as its angle.
+
+They treat negative magnitudes and special values as `from_polar` and `arg` do, except that a zero
+magnitude at -Infinity degrees is 0-0i.
 
 ## Reading
 
@@ -102,6 +119,15 @@ Both round from a float's exact value, with ties away from zero, and drop zeros 
 The rounded value is laid out as a float prints, with an exponent only below 1e-6 or from 1e21 up.
 Every zero keeps its sign, so 5-1e-9i to two places is `5∠-0°`. The polar form's two floats are of
 the number's own size, so a magnitude that's too large for that is written as `Infinity`.
+
+## Whole numbers as text
+
+If T is a signed integer or a `big.Integer`, `ComplexOver<T>` also has `rectangular_text()`, which
+gives `3-4i`, and `ComplexOver<T>.parse(text)`. That reads any rectangular form whose numbers are
+plain digits, and a part that doesn't fit is `:too_large`. Generic code asks for `T: Whole`.
+
+A `big.Integer` may have any number of digits, so that whatever is written reads back. A million of
+them take about a tenth of a second to read.
 
 ## Clearing noise
 
@@ -142,43 +168,15 @@ fn main() {
 - Adding 0+0i drops the signs of those zeros, and is **only for showing a result**. It can move a
   number across a cut, and would turn that square root into 0+2i.
 
-## Whole numbers as text
-
-If T is a signed integer or a `big.Integer`, `ComplexOver<T>` also has `rectangular_text()`, which
-gives `3-4i`, and `ComplexOver<T>.parse(text)`. That reads any rectangular form whose numbers are
-plain digits, and a part that doesn't fit is `:too_large`. Generic code asks for `T: Whole`.
-
-A `big.Integer` may have any number of digits, so that whatever is written reads back. A million of
-them take about a tenth of a second to read.
-
 ## Branch cuts
 
-Each function returns its principal value. On a cut, 0.0 counts as just above the real axis or just
-right of the imaginary one, and -0.0 as just below or left. Negating a number flips its zero too, so
-`-Complex(4.0, 0.0)` is below the cut and `Complex(-4.0, 0.0)` is above it.
+A function such as `sqrt` or `ln` has several possible values, and returns the principal one. That
+jumps as the number crosses a line, which is the function's cut.
 
-A real number x in `x + z`, `x - z`, `x * z` or `z / x` has no imaginary zero, so z's alone picks the
-side. But `x / z` is `(x + 0i) / z`, and between two complex numbers, zeros of opposite signs add up
-to 0.0. So `-1 / z` is above the cut for both 2 + 0i and 2 - 0i. Where the side matters, write
-`x * z.reciprocal()`. Terms that cancel give 0.0 too, so (1+i)(1-i) and the product of their
-conjugates are both 2+0i.
-
-When a root or a real power of a number on an axis lands on an axis, its zero has the sign that it
-would get from just beside the first axis. So the real cube root of -8 + 0i is -2 + 0i, that of
--8 - 0i is -2 - 0i, and the negative fourth root of 16 + 0i is -2 - 0i.
-
-An even power of a number on a diagonal lands on an axis too, and has no zero to go by. So one rule
-covers a finite base whose parts are equal in size and not zero, raised to a whole number other
-than 0. When that power lies on an axis:
-
-- A real zero is positive.
-- An imaginary zero has the sign of the base's imaginary part if the exponent is positive, and the
-  opposite sign if it's negative.
-
-That holds in both float sizes, for `powi`, for `powf`, and for `pow` if the exponent's imaginary
-part is zero, however large the exponent is. So (1+i)^12 is -64+0i, (-1-i)^4 is -4-0i and (-1+i)^-4
-is -0.25-0i. A part that only underflows to zero keeps its true sign, so (1e-200+1e-200i)^4 is
--0+0i. The rule isn't for products, so `z * z * z * z` may be on the other side from `z.powi(4)`.
+On a cut, the sign of a zero picks the side. 0.0 counts as just above the real axis or just right of
+the imaginary one, and -0.0 as just below or left. So the square root of -4+0i is 0+2i, and that of
+-4-0i is 0-2i. Negating a number flips its zero too, so `-Complex(4.0, 0.0)` is below the cut and
+`Complex(-4.0, 0.0)` is above it.
 
 | Function | Cut | Principal value |
 |-|-|-|
@@ -198,11 +196,42 @@ is -0.25-0i. A part that only underflows to zero keeps its true sign, so (1e-200
 Those limits hold up to rounding. In F32, π rounds up to 3.1415927, and π/2 to 1.5707964, so a
 result can be that far past them.
 
-So **polar form and back can cross a cut.** In F32, -4+0i has an angle of 3.1415927, and comes back
-as -4-3.496911e-7i, whose square root is about -2i and not 2i. `ln` and then `exp` crosses it too.
+### Polar form and back
+
+Since angles are rounded, **polar form and back can cross a cut.** In F32, -4+0i has an angle of
+3.1415927, and comes back as -4-3.496911e-7i, whose square root is about -2i and not 2i. `ln` and
+then `exp` crosses it too.
+
 Degrees keep the side of the negative real axis, in both sizes: -4+0i and -4-0i come back unchanged
 from `Complex.from_polar_degrees(z.abs(), z.arg_degrees())`. Neither degrees nor radians keep the
 side of the imaginary axis, in either size, since 0+2i and -0+2i have the same angle.
+
+### The side after arithmetic
+
+A real number x in `x + z`, `x - z`, `x * z` or `z / x` has no imaginary zero, so z's alone picks
+the side. But `x / z` is `(x + 0i) / z`, and between two complex numbers, zeros of opposite signs
+add up to 0.0. So `-1 / z` is above the cut for both 2 + 0i and 2 - 0i. Where the side matters,
+write `x * z.reciprocal()`. Terms that cancel give 0.0 too, so (1+i)(1-i) and the product of their
+conjugates are both 2+0i. And `math.sum` starts from 0+0i, so it turns -4-0i into -4+0i.
+
+### Roots and powers that land on an axis
+
+When a root or a real power of a number on an axis lands on an axis, its zero has the sign that it
+would get from just beside the first axis. So the real cube root of -8 + 0i is -2 + 0i, that of
+-8 - 0i is -2 - 0i, and the negative fourth root of 16 + 0i is -2 - 0i.
+
+An even power of a number on a diagonal lands on an axis too, and has no zero to go by. So one rule
+covers a finite base whose parts are equal in size and not zero, raised to a whole number other
+than 0. When that power lies on an axis:
+
+- A real zero is positive.
+- An imaginary zero has the sign of the base's imaginary part if the exponent is positive, and the
+  opposite sign if it's negative.
+
+That holds in both float sizes, for `powi`, for `powf`, and for `pow` if the exponent's imaginary
+part is zero, however large the exponent is. So (1+i)^12 is -64+0i, (-1-i)^4 is -4-0i and (-1+i)^-4
+is -0.25-0i. A part that only underflows to zero keeps its true sign, so (1e-200+1e-200i)^4 is
+-0+0i. The rule isn't for products, so `z * z * z * z` may be on the other side from `z.powi(4)`.
 
 ## Infinities, NaN and zero
 
@@ -234,7 +263,9 @@ largest float may overflow. An F32 result is the F64 result, rounded, if its ope
 | `abs`, `arg`, `from_polar`, their forms in degrees, `reciprocal`, `sqrt`, the elementary functions and their inverses | 5ε of each part |
 
 A power's bound only holds while it's smaller than the result, which is so for any exponent up to
-1e12 in size. Past that point no digit may be right, and the result may even overflow or vanish.
+1e12 in size. Past that point no digit may be right, and the result may even overflow or vanish. A
+bound on the magnitude says little about a part that's much smaller than the other, and NOTES.md
+lists the cases where such a part is lost.
 
 **A real operand of `+ - * /` counts as the nearest float of the number's own size.** Stet rounds an
 F64 to F32 before it meets a `Complex<F32>`. So 1e-50 counts as 0, 1e40 as infinity and 1.00000001
@@ -255,8 +286,8 @@ fn main() {
 
 ## What's proved
 
-The claims are in proved.stet, apart from the one about the size of `roots`. Their steps are in
-proofs/.
+These hold for every input that they name. The claims are in proved.stet, grouped by subject, apart
+from those about `roots(n)`'s list, which are in parts/roots.stet.
 
 - With parts of any signed integer type or `big.Integer`, `ComplexOver`'s arithmetic is exact unless
   it panics. It can't panic if the parts are no larger than 7 for i8, 127 for i16, 32,767 for i32,
@@ -309,33 +340,33 @@ following are proved for F64 alone, and assume the rules about those in proofs/a
 
 ## What's only tested
 
-- The rules in proofs/assumed.stet.
-- The accuracy above. Apart from the two round trips, no proof says that a float result is near its
-  true value. test/accuracy.py compares random inputs with mpmath, from the whole range, on the axes
-  and on both sides of each cut.
-- The principal value and the side of the cut for `root`, `powf` and `pow`, and the rest of `roots`,
-  including that the roots of a conjugate are the conjugates of the roots.
-- The rule for whole powers of a number on a diagonal. tests/diagonals.tests compares the signs of
-  both parts with an exact model.
-- That a product, a quotient or a magnitude doesn't overflow between the limits above and the
-  largest float, and that a product or a quotient doesn't vanish on the way. Of the other functions,
-  only `sqrt` is proved not to overflow.
-- The round trips outside the range above, and their real error, which is a few ε.
-- The special values. test/special_values.py compares `sqrt`, the elementary functions and their
-  inverses with glibc.
-- That every other result from F32 operands is the F64 result, rounded.
-- `ComplexOver` with floats or fractions as parts.
-- What's exact in degrees, which side of the cut `from_polar_degrees` takes, and that degrees and
-  back keep the side of the negative real axis.
-- Which texts are read, what they read as, what's written, and that a number reads back unchanged.
-  test/text.py compares reading and writing with an exact model.
-- Which parts a tolerance clears in F32, together with a floor, or outside the range above.
-  tests/noise.tests compares that with an exact model over the whole range, to within 4ε.
-- That reading is quick. test/text.py reads texts of millions of characters.
+These promises are checked on many inputs, but aren't proved.
 
-No script ever skips. test/support/approved/ has a hash of the results that mpmath and glibc last
-approved, and the results have to match it, even on a machine without them. After a
-change that alters a result, run the script with `--approve` on a machine that has its reference.
+- **The real functions do what the proofs assume.** proofs/assumed.tests tries each assumption.
+- **Results are as accurate as the table says.** Apart from the two round trips, no proof says that
+  a float result is near its true value. test/accuracy.py compares random inputs with mpmath, from
+  the whole range, on the axes and on both sides of each cut.
+- **The round trips work outside the range above,** and their real error is only a few ε.
+- **Nothing overflows or vanishes on the way.** For a product, a quotient or a magnitude, overflow
+  is only tested between the limits above and the largest float. That a product or a quotient
+  doesn't vanish is only tested. Of the other functions, only `sqrt` is proved not to overflow.
+- **`root`, `powf` and `pow` give the principal value, on the right side of the cut.** The later
+  items of `roots` are only tested too, including that the roots of a conjugate are the conjugates
+  of the roots.
+- **Whole powers of a number on a diagonal follow their rule.** tests/diagonals.tests compares the
+  signs of both parts with an exact model.
+- **Infinities, NaN and zero behave as described.** test/special_values.py compares `sqrt`, the
+  elementary functions and their inverses with glibc.
+- **Every result from F32 operands is the F64 result, rounded.** That's only proved for `*`, `/`,
+  `abs` and `arg`.
+- **`ComplexOver` works with floats or fractions as parts.**
+- **Degrees are exact where this page says so.** It's also only tested which side of the cut
+  `from_polar_degrees` takes, and that degrees and back keep the side of the negative real axis.
+- **Text is read and written as described, and a number reads back unchanged.** test/text.py
+  compares reading and writing with an exact model.
+- **Reading is quick.** test/text.py reads texts of millions of characters.
+- **A tolerance clears the right parts in F32, together with a floor, and outside the range above.**
+  tests/noise.tests compares that with an exact model over the whole range, to within 4ε.
 
 ## Where things are
 
@@ -350,3 +381,7 @@ There are two folders of tests because Stet gives each name a meaning. A package
 in tests/, and `stet test --scripts` also runs each script that's directly in test/, outside the
 sandbox. It lists the two Stet programs in test/support/ as not run, but the scripts build and run
 them.
+
+No script ever skips. test/support/approved/ has a hash of the results that mpmath and glibc last
+approved, and the results have to match it, even on a machine without them. After a change that
+alters a result, run the script with `--approve` on a machine that has its reference.
